@@ -1,0 +1,19 @@
+# Notes
+
+## Open questions about the spec
+- **Is a layout one page, one spread or a whole album?** Any of them: `--pages` says how many pages
+  the photos are shared over. Pages 1 and 2 face each other, then 3 and 4, and so on. The page size
+  is that of one page, so the fold is a page's edge, and a layout of one page has no fold.
+- **Is the space across the fold a gap?** Only when the photos fill the width of both pages. It's
+  never less than a gap, and any more is leftover margin.
+- **The smallest picture of what?** Of the whole layout, by area. A favorite that ties for smallest
+  counts as the smallest.
+- **What does a limit measure?** The photo's longer side as printed, in the page's unit.
+
+## Rules that must always hold
+1. Every photo appears once, in story order.
+2. No photo is cropped or stretched: it keeps its exact proportions.
+3. All the gaps on a page are equal, the edges line up, and no photo overlaps another.
+4. No photo is enlarged beyond its stated limit.
+5. No photo lies across the fold, or runs off its page.
+6. A layout that makes a favorite the smallest picture ranks below every one that doesn't.
