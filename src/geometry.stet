@@ -1,0 +1,180 @@
+// Exact rectangles, and the linear equations that tie a block's width to its height.
+//
+// A length here is a whole number over a `scale`, and counts the `units` of a measure.Number.
+// Nothing is ever divided or rounded: to divide by n, the scale is multiplied by n. Each rule is
+// worked out for rows only, since a column is a row with x and y exchanged, or *transposed*.
+import big { Integer }
+import ./measure { Sides, Spacing }
+
+pub type Direction = row | column
+
+// Says that a / a_scale <= b / b_scale.
+pub spec fn at_most(a: Int, a_scale: Int, b: Int, b_scale: Int) -> Bool {
+  a * b_scale <= b * a_scale
+}
+
+// A width and a height. Either may be 0 or negative, where the gaps have taken up all the room.
+pub type Extent {
+  pub readonly width: Integer,
+  pub readonly height: Integer,
+  pub readonly scale: Integer,
+}
+  claim @scale.value() > 0
+
+pub fn Extent.of(sides: Sides) -> Extent {
+  claim result.width.value() == sides.width.units and result.height.value() == sides.height.units
+  claim result.scale.value() == 1
+
+  Extent {
+    width: Integer.from_int(sides.width.units),
+    height: Integer.from_int(sides.height.units),
+    scale: Integer.from_int(1),
+  }
+}
+
+fn Extent.transposed(take self) -> Extent {
+  Extent { width: @height, height: @width, scale: @scale }
+}
+
+// The sizes that a photo or a block of photos can take, which are the solutions of
+//   per_width * width = per_height * height + offset
+// The offset comes from the gaps, which stay the same as the photos grow.
+pub type Shape { per_width: Integer, per_height: Integer, offset: Integer }
+  claim @per_width.value() > 0 and @per_height.value() > 0
+
+pub spec fn Shape.allows(self, size: Extent) -> Bool {
+  @per_width.value() * size.width.value()
+    == @per_height.value() * size.height.value() + @offset.value() * size.scale.value()
+}
+
+pub spec fn Extent.has_proportions(self, sides: Sides) -> Bool {
+  @width.value() * sides.height.units == @height.value() * sides.width.units
+}
+
+pub fn Shape.of(proportions: Sides) -> Shape {
+  claim every size: Extent { result.allows(size) == size.has_proportions(proportions) }
+
+  common = proportions.width.units.gcd(proportions.height.units)
+  Shape {
+    per_width: Integer.from_int(proportions.height.units / common),
+    per_height: Integer.from_int(proportions.width.units / common),
+    offset: Integer.from_int(0),
+  }
+}
+
+fn Shape.transposed(self) -> Shape {
+  Shape { per_width: @per_height, per_height: @per_width, offset: @offset.neg() }
+}
+
+pub fn Shape.as_tall_as(self, size: Extent) -> Extent {
+  claim @allows(result)
+  claim result.height.value() * size.scale.value() == size.height.value() * result.scale.value()
+
+  Extent {
+    width: @per_height.mul(size.height).add(@offset.mul(size.scale)),
+    height: size.height.mul(@per_width),
+    scale: size.scale.mul(@per_width),
+  }
+}
+
+// Both shapes get the same height, and their widths and the gap add up.
+fn Shape.beside(self, second: Shape, gap: Spacing) -> Shape {
+  per_width = @per_width.mul(second.per_width)
+  offsets = @offset.mul(second.per_width).add(second.offset.mul(@per_width))
+  Shape {
+    per_height: @per_height.mul(second.per_width).add(second.per_height.mul(@per_width)),
+    offset: offsets.add(per_width.mul_int(gap.units)),
+    per_width,
+  }
+}
+
+// Returns the shape of a row or a column of two blocks.
+pub fn Direction.join(self, first: Shape, second: Shape, gap: Spacing) -> Shape {
+  match self {
+    :row => first.beside(second, gap)
+    :column => first.transposed().beside(second.transposed(), gap).transposed()
+  }
+}
+
+// x and y are its top left corner, over the scale of its size.
+pub data Rect { x: Integer, y: Integer, size: Extent }
+
+pub spec fn Rect.scale(self) -> Int { @size.scale.value() }
+pub spec fn Rect.left(self) -> Int { @x.value() }
+pub spec fn Rect.top(self) -> Int { @y.value() }
+pub spec fn Rect.right(self) -> Int { @x.value() + @size.width.value() }
+pub spec fn Rect.bottom(self) -> Int { @y.value() + @size.height.value() }
+
+fn Rect.transposed(take self) -> Rect { Rect { x: @y, y: @x, size: @size.transposed() } }
+
+// Says that `a` and `b` are exactly a gap apart, and that their other edges are this rectangle's.
+pub spec fn Rect.is_cut_into(self, a: Rect, b: Rect, direction: Direction, gap: Spacing) -> Bool {
+  a.scale() == b.scale()
+    and a.left() * @scale() == @left() * a.scale()
+    and a.top() * @scale() == @top() * a.scale()
+    and b.right() * @scale() == @right() * b.scale()
+    and b.bottom() * @scale() == @bottom() * b.scale()
+    and match direction {
+      :row => b.left() - a.right() == gap.units * a.scale()
+        and a.top() == b.top()
+        and a.bottom() == b.bottom()
+      :column => b.top() - a.bottom() == gap.units * a.scale()
+        and a.left() == b.left()
+        and a.right() == b.right()
+    }
+}
+
+fn Rect.cut_row(self, first: Shape, gap: Spacing) -> (Rect, Rect) {
+  size = first.as_tall_as(@size)
+  left = Rect { x: @x.mul(first.per_width), y: @y.mul(first.per_width), size }
+  used = size.width.add(size.scale.mul_int(gap.units))
+  rest = Extent { ..size, width: @size.width.mul(first.per_width).sub(used) }
+  (left, Rect { x: left.x.add(used), y: left.y, size: rest })
+}
+
+// Returns a rectangle of the first shape, and what's left after it and a gap.
+pub fn Rect.cut(self, direction: Direction, first: Shape, gap: Spacing) -> (Rect, Rect) {
+  claim @is_cut_into(result.0, result.1, direction, gap)
+  claim first.allows(result.0.size)
+
+  match direction {
+    :row => @cut_row(first, gap)
+    :column => {
+      (top, rest) = @transposed().cut_row(first.transposed(), gap)
+      (top.transposed(), rest.transposed())
+    }
+  }
+}
+
+// `join` solves the equations: whenever the whole has the joined shape, cutting off the first part
+// leaves just the right shape for the second.
+pub proof fn rest_fits(
+  whole: Rect,
+  direction: Direction,
+  first: Shape,
+  second: Shape,
+  gap: Spacing,
+) {
+  claim if direction.join(first, second, gap).allows(whole.size) {
+    second.allows(whole.cut(direction, first, gap).1.size)
+  }
+
+  match direction {
+    :row => rest_of_row_fits(whole, first, second, gap)
+    :column => {
+      rest_of_row_fits(whole.transposed(), first.transposed(), second.transposed(), gap)
+      transposing_keeps_fit(first.transposed().beside(second.transposed(), gap), whole)
+      transposing_keeps_fit(second, whole.transposed().cut_row(first.transposed(), gap).1)
+    }
+  }
+}
+
+proof fn rest_of_row_fits(whole: Rect, first: Shape, second: Shape, gap: Spacing) {
+  claim if first.beside(second, gap).allows(whole.size) {
+    second.allows(whole.cut_row(first, gap).1.size)
+  }
+}
+
+proof fn transposing_keeps_fit(shape: Shape, rect: Rect) {
+  claim shape.transposed().allows(rect.size) == shape.allows(rect.transposed().size)
+}
