@@ -6,6 +6,8 @@
 import big { Integer }
 import ./measure { Sides, Spacing }
 
+part proofs/geometry
+
 pub type Direction = row | column
 
 // Says that a / a_scale <= b / b_scale.
@@ -30,6 +32,20 @@ pub fn Extent.of(sides: Sides) -> Extent {
     height: Integer.from_int(sides.height.units),
     scale: Integer.from_int(1),
   }
+}
+
+pub spec fn Extent.is_positive(self) -> Bool { @width.value() > 0 and @height.value() > 0 }
+
+pub spec fn Extent.is_no_wider(self, other: Extent) -> Bool {
+  at_most(@width.value(), @scale.value(), other.width.value(), other.scale.value())
+}
+
+pub spec fn Extent.is_no_taller(self, other: Extent) -> Bool {
+  at_most(@height.value(), @scale.value(), other.height.value(), other.scale.value())
+}
+
+pub spec fn Extent.fits_in(self, other: Extent) -> Bool {
+  @is_no_wider(other) and @is_no_taller(other)
 }
 
 fn Extent.transposed(take self) -> Extent {
@@ -77,6 +93,30 @@ pub fn Shape.as_tall_as(self, size: Extent) -> Extent {
   }
 }
 
+pub fn Shape.as_wide_as(self, size: Extent) -> Extent {
+  claim @allows(result)
+  claim result.width.value() * size.scale.value() == size.width.value() * result.scale.value()
+
+  @transposed().as_tall_as(size.transposed()).transposed()
+}
+
+pub fn Shape.smaller(self, take a: Extent, take b: Extent) -> Extent {
+  proved require @allows(a) and @allows(b)
+  claim result == old a or result == old b
+  claim result.fits_in(old a) and result.fits_in(old b)
+
+  proof sides_grow_together(self, a, b)
+  proof sides_grow_together(self, b, a)
+  if a.height.mul(b.scale).compare(b.height.mul(a.scale)) <= 0 { a } else { b }
+}
+
+pub fn Shape.largest_in(self, room: Extent) -> Extent {
+  claim @allows(result) and result.fits_in(room)
+  claim room.is_no_wider(result) or room.is_no_taller(result)
+
+  @smaller(@as_tall_as(room), @as_wide_as(room))
+}
+
 // Both shapes get the same height, and their widths and the gap add up.
 fn Shape.beside(self, second: Shape, gap: Spacing) -> Shape {
   per_width = @per_width.mul(second.per_width)
@@ -104,6 +144,46 @@ pub spec fn Rect.left(self) -> Int { @x.value() }
 pub spec fn Rect.top(self) -> Int { @y.value() }
 pub spec fn Rect.right(self) -> Int { @x.value() + @size.width.value() }
 pub spec fn Rect.bottom(self) -> Int { @y.value() + @size.height.value() }
+
+pub spec fn Rect.holds(self, inner: Rect) -> Bool {
+  at_most(@left(), @scale(), inner.left(), inner.scale())
+    and at_most(@top(), @scale(), inner.top(), inner.scale())
+    and at_most(inner.right(), inner.scale(), @right(), @scale())
+    and at_most(inner.bottom(), inner.scale(), @bottom(), @scale())
+}
+
+// Says that all of this is left of `next` or above it, by at least a gap.
+pub spec fn Rect.comes_before(self, next: Rect, gap: Spacing) -> Bool {
+  at_most(@right() + gap.units * @scale(), @scale(), next.left(), next.scale())
+    or at_most(@bottom() + gap.units * @scale(), @scale(), next.top(), next.scale())
+}
+
+pub spec fn Rect.shares_center(self, other: Rect) -> Bool {
+  (other.left() + other.right()) * @scale() == (@left() + @right()) * other.scale()
+    and (other.top() + other.bottom()) * @scale() == (@top() + @bottom()) * other.scale()
+}
+
+// Returns a rectangle of that size in the middle of this one.
+pub fn Rect.center(self, size: Extent) -> Rect {
+  claim result.size.fits_in(size) and size.fits_in(result.size)
+  claim if size.fits_in(@size) { @holds(result) }
+  claim @shares_center(result)
+
+  factor = @size.scale.mul_int(2)
+  centered = Rect {
+    x: @x.mul_int(2).add(@size.width).mul(size.scale).sub(size.width.mul(@size.scale)),
+    y: @y.mul_int(2).add(@size.height).mul(size.scale).sub(size.height.mul(@size.scale)),
+    size: Extent {
+      width: size.width.mul(factor),
+      height: size.height.mul(factor),
+      scale: size.scale.mul(factor),
+    },
+  }
+
+  proof fitting_chains(centered.size, size, @size)
+  proof centered_is_inside(self, centered)
+  centered
+}
 
 fn Rect.transposed(take self) -> Rect { Rect { x: @y, y: @x, size: @size.transposed() } }
 
@@ -144,37 +224,4 @@ pub fn Rect.cut(self, direction: Direction, first: Shape, gap: Spacing) -> (Rect
       (top.transposed(), rest.transposed())
     }
   }
-}
-
-// `join` solves the equations: whenever the whole has the joined shape, cutting off the first part
-// leaves just the right shape for the second.
-pub proof fn rest_fits(
-  whole: Rect,
-  direction: Direction,
-  first: Shape,
-  second: Shape,
-  gap: Spacing,
-) {
-  claim if direction.join(first, second, gap).allows(whole.size) {
-    second.allows(whole.cut(direction, first, gap).1.size)
-  }
-
-  match direction {
-    :row => rest_of_row_fits(whole, first, second, gap)
-    :column => {
-      rest_of_row_fits(whole.transposed(), first.transposed(), second.transposed(), gap)
-      transposing_keeps_fit(first.transposed().beside(second.transposed(), gap), whole)
-      transposing_keeps_fit(second, whole.transposed().cut_row(first.transposed(), gap).1)
-    }
-  }
-}
-
-proof fn rest_of_row_fits(whole: Rect, first: Shape, second: Shape, gap: Spacing) {
-  claim if first.beside(second, gap).allows(whole.size) {
-    second.allows(whole.cut_row(first, gap).1.size)
-  }
-}
-
-proof fn transposing_keeps_fit(shape: Shape, rect: Rect) {
-  claim shape.transposed().allows(rect.size) == shape.allows(rect.transposed().size)
 }

@@ -24,3 +24,10 @@ test "a portrait beside two stacked landscapes" {
   expect upper.numbers() == [150, 0, 150, 100]
   expect lower.numbers() == [150, 110, 150, 100]
 }
+
+test "a shape grows until it meets two edges, and the rest is shared evenly" {
+  zero = Integer.from_int(0)
+  room = Rect { x: zero, y: zero, size: Extent.of(Sides { width: 300, height: 300 }) }
+  expect room.center(shape(3, 2).largest_in(room.size)).numbers() == [0, 50, 300, 200]
+  expect room.center(shape(1, 4).largest_in(room.size)).numbers() == [112.5, 0, 75, 300]
+}

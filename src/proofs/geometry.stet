@@ -1,0 +1,115 @@
+part of geometry
+
+// `join` solves the equations: whenever the whole has the joined shape, cutting off the first part
+// leaves just the right shape for the second.
+pub proof fn rest_fits(
+  whole: Rect,
+  direction: Direction,
+  first: Shape,
+  second: Shape,
+  gap: Spacing,
+) {
+  claim if direction.join(first, second, gap).allows(whole.size) {
+    second.allows(whole.cut(direction, first, gap).1.size)
+  }
+
+  match direction {
+    :row => rest_of_row_fits(whole, first, second, gap)
+    :column => {
+      rest_of_row_fits(whole.transposed(), first.transposed(), second.transposed(), gap)
+      transposing_keeps_fit(first.transposed().beside(second.transposed(), gap), whole)
+      transposing_keeps_fit(second, whole.transposed().cut_row(first.transposed(), gap).1)
+    }
+  }
+}
+
+proof fn rest_of_row_fits(whole: Rect, first: Shape, second: Shape, gap: Spacing) {
+  claim if first.beside(second, gap).allows(whole.size) {
+    second.allows(whole.cut_row(first, gap).1.size)
+  }
+}
+
+proof fn transposing_keeps_fit(shape: Shape, rect: Rect) {
+  claim shape.transposed().allows(rect.size) == shape.allows(rect.transposed().size)
+}
+
+proof fn at_most_chains(a: Int, a_scale: Int, b: Int, b_scale: Int, c: Int, c_scale: Int) {
+  require a_scale > 0, b_scale > 0, c_scale > 0
+  claim if at_most(a, a_scale, b, b_scale) and at_most(b, b_scale, c, c_scale) {
+    at_most(a, a_scale, c, c_scale)
+  }
+}
+
+pub proof fn sides_grow_together(shape: Shape, a: Extent, b: Extent) {
+  require shape.allows(a), shape.allows(b)
+  claim a.is_no_wider(b) == a.is_no_taller(b)
+
+  wider = b.width.value() * a.scale.value() - a.width.value() * b.scale.value()
+  taller = b.height.value() * a.scale.value() - a.height.value() * b.scale.value()
+  signs_agree(shape.per_width.value(), wider, shape.per_height.value(), taller)
+}
+
+proof fn signs_agree(m: Int, x: Int, n: Int, y: Int) {
+  require m > 0, n > 0, m * x == n * y
+  claim (x >= 0) == (y >= 0)
+}
+
+proof fn centered_is_inside(outer: Rect, inner: Rect) {
+  require outer.shares_center(inner)
+  claim if inner.size.fits_in(outer.size) { outer.holds(inner) }
+}
+
+pub proof fn same_size_is_allowed(shape: Shape, a: Extent, b: Extent) {
+  require shape.allows(a), a.fits_in(b), b.fits_in(a)
+  claim shape.allows(b)
+}
+
+pub proof fn fitting_chains(a: Extent, b: Extent, c: Extent) {
+  claim if a.is_no_wider(b) and b.is_no_wider(c) { a.is_no_wider(c) }
+  claim if a.is_no_taller(b) and b.is_no_taller(c) { a.is_no_taller(c) }
+
+  (a_scale, b_scale, c_scale) = (a.scale.value(), b.scale.value(), c.scale.value())
+  at_most_chains(a.width.value(), a_scale, b.width.value(), b_scale, c.width.value(), c_scale)
+  at_most_chains(a.height.value(), a_scale, b.height.value(), b_scale, c.height.value(), c_scale)
+}
+
+pub proof fn holding_chains(a: Rect, b: Rect, c: Rect) {
+  require a.holds(b), b.holds(c)
+  claim a.holds(c)
+
+  at_most_chains(a.left(), a.scale(), b.left(), b.scale(), c.left(), c.scale())
+  at_most_chains(a.top(), a.scale(), b.top(), b.scale(), c.top(), c.scale())
+  at_most_chains(c.right(), c.scale(), b.right(), b.scale(), a.right(), a.scale())
+  at_most_chains(c.bottom(), c.scale(), b.bottom(), b.scale(), a.bottom(), a.scale())
+}
+
+pub proof fn parts_stay_inside(whole: Rect, a: Rect, b: Rect, direction: Direction, gap: Spacing) {
+  require whole.is_cut_into(a, b, direction, gap), a.size.is_positive(), b.size.is_positive()
+  claim whole.size.is_positive() and whole.holds(a) and whole.holds(b) and a.comes_before(b, gap)
+}
+
+pub proof fn contents_keep_order(a: Rect, b: Rect, in_a: Rect, in_b: Rect, gap: Spacing) {
+  require a.comes_before(b, gap), a.holds(in_a), b.holds(in_b)
+  claim in_a.comes_before(in_b, gap)
+
+  (right, bottom) = (a.right() + gap.units * a.scale(), a.bottom() + gap.units * a.scale())
+  inner_gap = gap.units * in_a.scale()
+  at_most_chains(right, a.scale(), b.left(), b.scale(), in_b.left(), in_b.scale())
+  at_most_chains(bottom, a.scale(), b.top(), b.scale(), in_b.top(), in_b.scale())
+  at_most_chains(
+    in_a.right() + inner_gap,
+    in_a.scale(),
+    right,
+    a.scale(),
+    in_b.left(),
+    in_b.scale(),
+  )
+  at_most_chains(
+    in_a.bottom() + inner_gap,
+    in_a.scale(),
+    bottom,
+    a.scale(),
+    in_b.top(),
+    in_b.scale(),
+  )
+}
