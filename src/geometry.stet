@@ -67,8 +67,14 @@ pub spec fn Extent.has_proportions(self, sides: Sides) -> Bool {
   @width.value() * sides.height.units == @height.value() * sides.width.units
 }
 
+pub spec fn Shape.is_of(self, proportions: Sides) -> Bool {
+  @offset.value() == 0
+    and @per_width.value() * proportions.width.units
+      == @per_height.value() * proportions.height.units
+}
+
 pub fn Shape.of(proportions: Sides) -> Shape {
-  claim every size: Extent { result.allows(size) == size.has_proportions(proportions) }
+  claim result.is_of(proportions)
 
   common = proportions.width.units.gcd(proportions.height.units)
   Shape {
@@ -100,10 +106,10 @@ pub fn Shape.as_wide_as(self, size: Extent) -> Extent {
   @transposed().as_tall_as(size.transposed()).transposed()
 }
 
-pub fn Shape.smaller(self, take a: Extent, take b: Extent) -> Extent {
+pub fn Shape.smaller(self, a: Extent, b: Extent) -> Extent {
   proved require @allows(a) and @allows(b)
-  claim result == old a or result == old b
-  claim result.fits_in(old a) and result.fits_in(old b)
+  claim result == a or result == b
+  claim result.fits_in(a) and result.fits_in(b)
 
   proof sides_grow_together(self, a, b)
   proof sides_grow_together(self, b, a)
@@ -128,8 +134,25 @@ fn Shape.beside(self, second: Shape, gap: Spacing) -> Shape {
   }
 }
 
+// The equation of a row or a column of `a` and `b`. `rest_fits` proves that it's the right one.
+pub spec fn Shape.joins(self, a: Shape, b: Shape, direction: Direction, gap: Spacing) -> Bool {
+  (a_width, a_height, a_offset) = (a.per_width.value(), a.per_height.value(), a.offset.value())
+  (b_width, b_height, b_offset) = (b.per_width.value(), b.per_height.value(), b.offset.value())
+  match direction {
+    :row => @per_width.value() == a_width * b_width
+      and @per_height.value() == a_height * b_width + b_height * a_width
+      and @offset.value() == a_offset * b_width + b_offset * a_width + gap.units * a_width * b_width
+    :column => @per_height.value() == a_height * b_height
+      and @per_width.value() == a_height * b_width + b_height * a_width
+      and @offset.value()
+        == a_offset * b_height + b_offset * a_height - gap.units * a_height * b_height
+  }
+}
+
 // Returns the shape of a row or a column of two blocks.
 pub fn Direction.join(self, first: Shape, second: Shape, gap: Spacing) -> Shape {
+  claim result.joins(first, second, self, gap)
+
   match self {
     :row => first.beside(second, gap)
     :column => first.transposed().beside(second.transposed(), gap).transposed()

@@ -1,36 +1,54 @@
 part of geometry
 
-// `join` solves the equations: whenever the whole has the joined shape, cutting off the first part
-// leaves just the right shape for the second.
+// Whenever the whole has the joined shape, cutting off the first part leaves just the right shape
+// for the second.
 pub proof fn rest_fits(
   whole: Rect,
-  direction: Direction,
+  a: Rect,
+  b: Rect,
+  joined: Shape,
   first: Shape,
   second: Shape,
+  direction: Direction,
   gap: Spacing,
 ) {
-  claim if direction.join(first, second, gap).allows(whole.size) {
-    second.allows(whole.cut(direction, first, gap).1.size)
-  }
+  require whole.is_cut_into(a, b, direction, gap), joined.joins(first, second, direction, gap)
+  require joined.allows(whole.size), first.allows(a.size)
+  claim second.allows(b.size)
 
+  rescaling_keeps_fit(joined, whole.size, b.right() - a.left(), b.bottom() - a.top(), a.scale())
+  (a_width, a_height) = (first.per_width.value(), first.per_height.value())
+  (b_width, b_height) = (second.per_width.value(), second.per_height.value())
+  whole_error = joined.error(b.right() - a.left(), b.bottom() - a.top(), a.scale())
+  a_error = first.error(a.size.width.value(), a.size.height.value(), a.scale())
+  b_error = second.error(b.size.width.value(), b.size.height.value(), a.scale())
   match direction {
-    :row => rest_of_row_fits(whole, first, second, gap)
-    :column => {
-      rest_of_row_fits(whole.transposed(), first.transposed(), second.transposed(), gap)
-      transposing_keeps_fit(first.transposed().beside(second.transposed(), gap), whole)
-      transposing_keeps_fit(second, whole.transposed().cut_row(first.transposed(), gap).1)
-    }
+    :row => no_error_is_left(whole_error, a_error, b_width, b_error, a_width)
+    :column => no_error_is_left(whole_error, a_error, b_height, b_error, a_height)
   }
 }
 
-proof fn rest_of_row_fits(whole: Rect, first: Shape, second: Shape, gap: Spacing) {
-  claim if first.beside(second, gap).allows(whole.size) {
-    second.allows(whole.cut_row(first, gap).1.size)
-  }
+// How far a size is from solving the shape's equation.
+spec fn Shape.error(self, width: Int, height: Int, scale: Int) -> Int {
+  @per_width.value() * width - @per_height.value() * height - @offset.value() * scale
 }
 
-proof fn transposing_keeps_fit(shape: Shape, rect: Rect) {
-  claim shape.transposed().allows(rect.size) == shape.allows(rect.transposed().size)
+proof fn no_error_is_left(whole: Int, a: Int, a_factor: Int, b: Int, b_factor: Int) {
+  require whole == 0, a == 0, b_factor > 0
+  require whole == a * a_factor + b * b_factor
+  claim b == 0
+}
+
+proof fn rescaling_keeps_fit(shape: Shape, size: Extent, width: Int, height: Int, scale: Int) {
+  require shape.allows(size)
+  require width * size.scale.value() == size.width.value() * scale
+  require height * size.scale.value() == size.height.value() * scale
+  claim shape.error(width, height, scale) == 0
+}
+
+pub proof fn shape_keeps_proportions(shape: Shape, proportions: Sides, size: Extent) {
+  require shape.is_of(proportions), shape.allows(size)
+  claim size.has_proportions(proportions)
 }
 
 proof fn at_most_chains(a: Int, a_scale: Int, b: Int, b_scale: Int, c: Int, c_scale: Int) {
@@ -62,6 +80,8 @@ proof fn centered_is_inside(outer: Rect, inner: Rect) {
 pub proof fn same_size_is_allowed(shape: Shape, a: Extent, b: Extent) {
   require shape.allows(a), a.fits_in(b), b.fits_in(a)
   claim shape.allows(b)
+
+  rescaling_keeps_fit(shape, a, b.width.value(), b.height.value(), b.scale.value())
 }
 
 pub proof fn fitting_chains(a: Extent, b: Extent, c: Extent) {

@@ -1,0 +1,50 @@
+part of solver
+
+proof fn smaller_is_within_limit(photo: Photo, size: Extent, largest: Extent) {
+  require size.fits_in(largest), is_within_limit(photo, largest)
+  claim is_within_limit(photo, size)
+}
+
+proof fn parts_are_no_thicker(whole: Rect, a: Rect, b: Rect, direction: Direction, gap: Spacing) {
+  require whole.is_cut_into(a, b, direction, gap)
+  claim is_no_thicker(a.size, whole.size, direction)
+    and is_no_thicker(b.size, whole.size, direction)
+}
+
+proof fn thickness_chains(a: Extent, b: Extent, c: Extent, d: Extent, direction: Direction) {
+  require is_no_thicker(a, b, direction), b.fits_in(c), is_no_thicker(c, d, direction)
+  claim is_no_thicker(a, d, direction)
+
+  geometry.fitting_chains(a, b, c)
+  geometry.fitting_chains(a, c, d)
+}
+
+proof fn pictures_stay_inside(outer: Rect, inner: Rect, pictures: [Picture]) {
+  require outer.holds(inner), every picture in pictures { inner.holds(picture.rect) }
+  claim every picture in pictures { outer.holds(picture.rect) } by {
+    geometry.holding_chains(outer, inner, picture.rect)
+  }
+}
+
+proof fn pictures_combine(
+  whole: Rect,
+  a: Rect,
+  b: Rect,
+  in_a: [Picture],
+  in_b: [Picture],
+  gap: Spacing,
+) {
+  require whole.holds(a), whole.holds(b), a.comes_before(b, gap)
+  require are_apart(in_a, gap), every picture in in_a { a.holds(picture.rect) }
+  require are_apart(in_b, gap), every picture in in_b { b.holds(picture.rect) }
+  claim every picture in in_a + in_b { whole.holds(picture.rect) }
+  claim are_apart(in_a + in_b, gap)
+
+  pictures_stay_inside(whole, a, in_a)
+  pictures_stay_inside(whole, b, in_b)
+  prove every early in in_a {
+    every late in in_b { early.rect.comes_before(late.rect, gap) }
+  } by {
+    geometry.contents_keep_order(a, b, early.rect, late.rect, gap)
+  }
+}

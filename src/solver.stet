@@ -1,0 +1,163 @@
+// Works out the exact rectangles of one page, once it's known how its photos are nested.
+import ./geometry { Direction, Extent, Rect, Shape }
+import ./measure { Sides, Spacing }
+import ./photos { Photo }
+
+part proofs/solver
+
+// How a run of photos is nested. A row of three is a photo beside a row of two.
+pub type Nest = photo | pair(direction: Direction, first_count: Size, first: Nest, second: Nest)
+
+pub spec fn is_within_limit(photo: Photo, size: Extent) -> Bool {
+  limit = photo.limit else return true
+  size.width.value() <= limit.units * size.scale.value()
+    and size.height.value() <= limit.units * size.scale.value()
+}
+
+// A photo in its place on a page.
+pub type Picture { pub readonly photo: Photo, pub readonly rect: Rect }
+  claim @rect.size.is_positive()
+  claim @rect.size.has_proportions(@photo.proportions)
+  claim is_within_limit(@photo, @rect.size)
+
+// Says that each picture is left of or above all the later ones, and at least a gap from them.
+pub spec fn are_apart(pictures: [Picture], gap: Spacing) -> Bool {
+  every j in 0..pictures.size {
+    every i in 0..j { pictures[i].rect.comes_before(pictures[j].rect, gap) }
+  }
+}
+
+type Parts = photo(Photo) | pair(Direction, Block, Block)
+
+// A nest with its equation solved. At any size up to `largest`, its photos are within their limits.
+type Block { parts: Parts, gap: Spacing, shape: Shape, largest: Extent }
+  claim @shape.allows(@largest)
+  claim if @parts is :photo(photo) {
+    @shape.is_of(photo.proportions) and is_within_limit(photo, @largest)
+  }
+  claim if @parts is :pair(direction, first, second) {
+    first.gap == @gap
+      and second.gap == @gap
+      and @shape.joins(first.shape, second.shape, direction, @gap)
+      and is_no_thicker(@largest, first.largest, direction)
+      and is_no_thicker(@largest, second.largest, direction)
+  }
+
+// Compares the side that the parts of a row or a column have in common.
+spec fn is_no_thicker(a: Extent, b: Extent, direction: Direction) -> Bool {
+  match direction {
+    :row => a.is_no_taller(b)
+    :column => a.is_no_wider(b)
+  }
+}
+
+spec fn Block.photos(self) -> [Photo] {
+  match @parts {
+    :photo(photo) => [photo]
+    :pair(_, first, second) => first.photos() + second.photos()
+  }
+}
+
+fn Block.of_photo(photo: Photo, room: Extent, gap: Spacing) -> Block {
+  claim result.photos() == [photo] and result.gap == gap
+
+  shape = Shape.of(photo.proportions)
+  largest = match photo.limit {
+    some(limit) => shape.largest_in(Extent.of(Sides { width: limit, height: limit }))
+    none => shape.largest_in(room)
+  }
+
+  Block { parts: :photo(photo), gap, shape, largest }
+}
+
+fn Block.of_pair(direction: Direction, take first: Block, take second: Block) -> Block {
+  proved require first.gap == second.gap
+  claim result.photos() == (old first).photos() + (old second).photos()
+  claim result.gap == old first.gap
+
+  shape = direction.join(first.shape, second.shape, first.gap)
+  (by_first, by_second) = match direction {
+    :row => (shape.as_tall_as(first.largest), shape.as_tall_as(second.largest))
+    :column => (shape.as_wide_as(first.largest), shape.as_wide_as(second.largest))
+  }
+
+  largest = shape.smaller(by_first, by_second)
+  proof geometry.fitting_chains(largest, by_first, first.largest)
+  proof geometry.fitting_chains(largest, by_second, second.largest)
+  Block { gap: first.gap, parts: :pair(direction, first, second), shape, largest }
+}
+
+fn Block.new(nest: Nest, run: [Photo], room: Extent, gap: Spacing) -> Block {
+  claim result.photos() == run and result.gap == gap
+
+  match nest {
+    :photo => {
+      [photo] = run else panic("a nest has a place for each photo")
+      Block.of_photo(photo, room, gap)
+    }
+    :pair(direction, count, first, second) => Block.of_pair(
+      direction,
+      Block(first, run[..count], room, gap),
+      Block(second, run[count..], room, gap),
+    )
+  }
+}
+
+// Returns none if the gaps leave no room for one of the photos.
+fn Block.place(self, rect: Rect) -> List<Picture>? {
+  proved require @shape.allows(rect.size)
+  proved require rect.size.is_no_wider(@largest) or rect.size.is_no_taller(@largest)
+  claim if result is some(pictures) { pictures.map(picture => picture.photo) == @photos() }
+  claim if result is some(pictures) {
+    every picture in pictures { rect.holds(picture.rect) }
+  }
+
+  claim if result is some(pictures) { rect.size.is_positive() and are_apart(pictures, @gap) }
+
+  proof geometry.sides_grow_together(@shape, rect.size, @largest)
+  match @parts {
+    :photo(photo) => {
+      if rect.size.width.sign() <= 0 or rect.size.height.sign() <= 0 { return none }
+      proof geometry.shape_keeps_proportions(@shape, photo.proportions, rect.size)
+      proof smaller_is_within_limit(photo, rect.size, @largest)
+      [Picture { photo, rect }]
+    }
+    :pair(direction, first, second) => {
+      (a, b) = rect.cut(direction, first.shape, @gap)
+      proof geometry.rest_fits(rect, a, b, @shape, first.shape, second.shape, direction, @gap)
+      proof parts_are_no_thicker(rect, a, b, direction, @gap)
+      proof thickness_chains(a.size, rect.size, @largest, first.largest, direction)
+      proof thickness_chains(b.size, rect.size, @largest, second.largest, direction)
+      in_a = try first.place(a)
+      in_b = try second.place(b)
+      proof geometry.parts_stay_inside(rect, a, b, direction, @gap)
+      proof pictures_combine(rect, a, b, in_a, in_b, @gap)
+      in_a + in_b
+    }
+  }
+}
+
+// The pictures of one page, and the rectangle that they fill together with their gaps.
+pub data Page { bounds: Rect, pictures: List<Picture> }
+
+// Makes the photos as large as the frame and their limits allow, in the middle of the frame.
+// Returns none if the gaps leave no room for one of them.
+pub fn solve(nest: Nest, run: [Photo], frame: Rect, gap: Spacing) -> Page? {
+  claim if result is some(page) { page.pictures.map(picture => picture.photo) == run }
+  claim if result is some(page) {
+    every picture in page.pictures { frame.holds(picture.rect) }
+  }
+
+  claim if result is some(page) { are_apart(page.pictures, gap) }
+
+  block = Block(nest, run, frame.size, gap)
+  filling = block.shape.largest_in(frame.size)
+  size = block.shape.smaller(filling, block.largest)
+  bounds = frame.center(size)
+  proof geometry.same_size_is_allowed(block.shape, size, bounds.size)
+  proof geometry.fitting_chains(size, filling, frame.size)
+  proof geometry.fitting_chains(bounds.size, size, block.largest)
+  pictures = try block.place(bounds)
+  proof pictures_stay_inside(frame, bounds, pictures)
+  Page { bounds, pictures }
+}
