@@ -23,18 +23,26 @@ pub type Extent {
 }
   claim @scale.value() > 0
 
+pub fn Extent.new(width: Integer, height: Integer, scale: Int) -> Extent {
+  require scale > 0
+
+  Extent { width, height, scale: Integer.from_int(scale) }
+}
+
 pub fn Extent.of(sides: Sides) -> Extent {
   claim result.width.value() == sides.width.units and result.height.value() == sides.height.units
   claim result.scale.value() == 1
 
-  Extent {
-    width: Integer.from_int(sides.width.units),
-    height: Integer.from_int(sides.height.units),
-    scale: Integer.from_int(1),
-  }
+  Extent(Integer.from_int(sides.width.units), Integer.from_int(sides.height.units), 1)
 }
 
 pub spec fn Extent.is_positive(self) -> Bool { @width.value() > 0 and @height.value() > 0 }
+
+pub fn Extent.has_area(self) -> Bool {
+  claim result == @is_positive()
+
+  @width.sign() > 0 and @height.sign() > 0
+}
 
 pub spec fn Extent.is_no_wider(self, other: Extent) -> Bool {
   at_most(@width.value(), @scale.value(), other.width.value(), other.scale.value())

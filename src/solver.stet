@@ -117,7 +117,7 @@ fn Block.place(self, rect: Rect) -> List<Picture>? {
   proof geometry.sides_grow_together(@shape, rect.size, @largest)
   match @parts {
     :photo(photo) => {
-      if rect.size.width.sign() <= 0 or rect.size.height.sign() <= 0 { return none }
+      if not rect.size.has_area() { return none }
       proof geometry.shape_keeps_proportions(@shape, photo.proportions, rect.size)
       proof smaller_is_within_limit(photo, rect.size, @largest)
       [Picture { photo, rect }]

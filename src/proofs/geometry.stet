@@ -51,7 +51,7 @@ pub proof fn shape_keeps_proportions(shape: Shape, proportions: Sides, size: Ext
   claim size.has_proportions(proportions)
 }
 
-proof fn at_most_chains(a: Int, a_scale: Int, b: Int, b_scale: Int, c: Int, c_scale: Int) {
+pub proof fn at_most_chains(a: Int, a_scale: Int, b: Int, b_scale: Int, c: Int, c_scale: Int) {
   require a_scale > 0, b_scale > 0, c_scale > 0
   claim if at_most(a, a_scale, b, b_scale) and at_most(b, b_scale, c, c_scale) {
     at_most(a, a_scale, c, c_scale)

@@ -1,0 +1,65 @@
+// The album's pages, and the part of each that photos may use.
+import big { Integer }
+import ./geometry { Extent, Rect, at_most_chains }
+import ./measure { Sides, Spacing }
+
+pub type PageCount = Int where it >= 1, "has to be at least 1"
+
+pub data Album { page: Sides, page_count: PageCount, gap: Spacing, margin: Spacing = 0 }
+
+// A left page has the fold at its right edge, and a right page at its left edge.
+pub type Side = single | left | right
+
+// Pages are counted from 0.
+pub fn Album.side(self, index: Size) -> Side {
+  if @page_count == 1 { :single } else if index % 2 == 0 { :left } else { :right }
+}
+
+// Says that a rectangle, measured from its page's top left corner, is inside the margins, and at
+// least half a gap from the fold.
+pub spec fn Album.has_place_for(self, rect: Rect, side: Side) -> Bool {
+  to_right_edge = @page.width.units * rect.scale() - rect.right()
+  to_bottom_edge = @page.height.units * rect.scale() - rect.bottom()
+  margin = @margin.units * rect.scale()
+  gap = @gap.units * rect.scale()
+  rect.left() >= margin
+    and rect.top() >= margin
+    and to_right_edge >= margin
+    and to_bottom_edge >= margin
+    and (side != :left or 2 * to_right_edge >= gap)
+    and (side != :right or 2 * rect.left() >= gap)
+}
+
+// Returns the part of a page that photos may use, which has the same size on every page. Leaving
+// half a gap at the fold keeps facing photos a whole gap apart.
+pub fn Album.frame(self, side: Side) -> Rect {
+  claim @has_place_for(result, side)
+
+  // All of these are doubled, so that half a gap is a whole number.
+  page = Extent.of(@page)
+  margin = Integer.from_int(@margin.units).mul_int(2)
+  half_gap = Integer.from_int(@gap.units)
+  at_fold = if half_gap.compare(margin) > 0 { half_gap } else { margin }
+  left = if side is :right { at_fold } else { margin }
+  right = if side is :left { at_fold } else { margin }
+  width = page.width.mul_int(2).sub(left).sub(right)
+  height = page.height.sub(margin).mul_int(2)
+  Rect { x: left, y: margin, size: Extent(width, height, 2) }
+}
+
+pub fn Album.has_room(self) -> Bool { @frame(@side(0)).size.has_area() }
+
+pub proof fn contents_have_place(album: Album, side: Side, frame: Rect, inner: Rect) {
+  require album.has_place_for(frame, side), frame.holds(inner)
+  claim album.has_place_for(inner, side)
+
+  (width, height) = (album.page.width.units, album.page.height.units)
+  (margin, gap) = (album.margin.units, album.gap.units)
+  (outer_scale, scale) = (frame.scale(), inner.scale())
+  at_most_chains(margin, 1, frame.left(), outer_scale, inner.left(), scale)
+  at_most_chains(margin, 1, frame.top(), outer_scale, inner.top(), scale)
+  at_most_chains(gap, 2, frame.left(), outer_scale, inner.left(), scale)
+  at_most_chains(inner.right(), scale, frame.right(), outer_scale, width - margin, 1)
+  at_most_chains(inner.bottom(), scale, frame.bottom(), outer_scale, height - margin, 1)
+  at_most_chains(inner.right(), scale, frame.right(), outer_scale, 2 * width - gap, 2)
+}
