@@ -56,6 +56,23 @@ pub spec fn Extent.fits_in(self, other: Extent) -> Bool {
   @is_no_wider(other) and @is_no_taller(other)
 }
 
+pub spec fn Extent.has_no_more_area(self, other: Extent) -> Bool {
+  at_most(
+    @width.value() * @height.value(),
+    @scale.value() * @scale.value(),
+    other.width.value() * other.height.value(),
+    other.scale.value() * other.scale.value(),
+  )
+}
+
+// Returns -1, 0 or 1, as this area is less than, equal to or more than the other.
+pub fn Extent.compare_area(self, other: Extent) -> Int {
+  claim (result <= 0) == @has_no_more_area(other)
+
+  area = @width.mul(@height).mul(other.scale.mul(other.scale))
+  area.compare(other.width.mul(other.height).mul(@scale.mul(@scale)))
+}
+
 fn Extent.transposed(take self) -> Extent {
   Extent { width: @height, height: @width, scale: @scale }
 }

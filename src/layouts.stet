@@ -1,0 +1,104 @@
+// Whole layouts with exact rectangles, and the order that they rank in.
+import ./album { Album }
+import ./photos { Photo }
+import ./solver { Nest, Page, Picture }
+
+// A page takes the next `count` photos of the story.
+pub data PagePlan { count: Size, nest: Nest }
+
+// What the search proposes. A higher score is better.
+pub data Plan { pages: List<PagePlan>, score: Size }
+
+pub type Layout {
+  pub readonly pages: List<Page>,
+  pub readonly score: Size,
+  pub readonly favorite_is_smallest: Bool,
+}
+  claim @favorite_is_smallest == has_smallest_favorite(@pages.flat_map(page => page.pictures))
+
+// Says that there's a favorite than which no picture has less area.
+pub spec fn has_smallest_favorite(pictures: [Picture]) -> Bool {
+  any picture in pictures {
+    picture.photo.is_favorite
+      and every other in pictures { picture.rect.size.has_no_more_area(other.rect.size) }
+  }
+}
+
+fn favorite_is_smallest(pictures: [Picture]) -> Bool {
+  claim result == has_smallest_favorite(pictures)
+
+  pictures.any(picture => {
+    picture.photo.is_favorite
+      and pictures.all(other => picture.rect.size.compare_area(other.rect.size) <= 0)
+  })
+}
+
+// Says that all of a page's pictures are on it, clear of the margins, the fold and each other.
+pub spec fn is_clear(page: Page, book: Album, side: album.Side) -> Bool {
+  solver.are_apart(page.pictures, book.gap)
+    and every picture in page.pictures { book.has_place_for(picture.rect, side) }
+}
+
+fn solve_page(nest: Nest, run: [Photo], book: Album, side: album.Side) -> Page? {
+  claim if result is some(page) { page.pictures.map(picture => picture.photo) == run }
+  claim if result is some(page) { is_clear(page, book, side) }
+
+  frame = book.frame(side)
+  page = try solver.solve(nest, run, frame, book.gap)
+  prove every picture in page.pictures { book.has_place_for(picture.rect, side) } by {
+    album.contents_have_place(book, side, frame, picture.rect)
+  }
+
+  page
+}
+
+pub spec fn photos_on(pages: [Page]) -> [Photo] {
+  pages.flat_map(page => page.pictures.map(picture => picture.photo))
+}
+
+// Says that the album's pages show every photo once, in story order, and are all clear.
+pub spec fn Layout.lays_out(self, story: [Photo], book: Album) -> Bool {
+  photos_on(@pages) == story
+    and @pages.size == book.page_count
+    and every index in 0..@pages.size { is_clear(@pages[index], book, book.side(index)) }
+}
+
+// Returns none if the gaps leave no room for one of the photos.
+pub fn Plan.solve(self, story: [Photo], book: Album) -> Layout? {
+  require @pages.size == book.page_count, @pages.sum(page => page.count) == story.size
+  claim if result is some(layout) { layout.lays_out(story, book) }
+
+  var pages = List<Page>(), start = 0
+  for index, plan in @pages {
+    invariant pages.size == index and start == @pages[..index].sum(page => page.count)
+    invariant 0 <= start <= story.size and photos_on(pages) == story[..start]
+    invariant every done in 0..index { is_clear(pages[done], book, book.side(done)) }
+
+    end = start + plan.count
+    pages.push(try solve_page(plan.nest, story[start..end], book, book.side(index)))
+    start = end
+  }
+
+  pictures = pages.flat_map(page => page.pictures)
+  Layout { pages, score: @score, favorite_is_smallest: favorite_is_smallest(pictures) }
+}
+
+// Says that no layout whose smallest picture is a favorite is above one whose smallest isn't, and
+// that otherwise the higher score comes first.
+pub spec fn is_ranked(layouts: [Layout]) -> Bool {
+  every j in 0..layouts.size {
+    every i in 0..j {
+      if layouts[i].favorite_is_smallest == layouts[j].favorite_is_smallest {
+        layouts[i].score >= layouts[j].score
+      } else {
+        layouts[j].favorite_is_smallest
+      }
+    }
+  }
+}
+
+pub fn rank(edit layouts: List<Layout>) {
+  claim is_ranked(layouts) and is_permutation(layouts, old layouts)
+
+  layouts.sort_by(layout => (layout.favorite_is_smallest, -layout.score))
+}
