@@ -73,6 +73,11 @@ pub fn Extent.compare_area(self, other: Extent) -> Int {
   area.compare(other.width.mul(other.height).mul(@scale.mul(@scale)))
 }
 
+// Returns the nearest float to a length that has this scale.
+pub fn Extent.approximate(self, length: Integer) -> F64 {
+  length.divide_to_float(@scale) else panic("a length on a page is finite")
+}
+
 fn Extent.transposed(take self) -> Extent {
   Extent { width: @height, height: @width, scale: @scale }
 }

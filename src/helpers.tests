@@ -1,5 +1,8 @@
-import ./geometry { Rect }
-import ./measure { Number }
+import ./geometry { Direction, Rect }
+import ./measure { Number, Sides }
+import ./photos { Photo }
+import ./sketches { Canvas, Sketch }
+import ./solver { Nest }
 
 // Returns x, y, the width and the height, which must not need rounding.
 pub fn numbers(rect: Rect) -> List<Number> {
@@ -7,5 +10,54 @@ pub fn numbers(rect: Rect) -> List<Number> {
     division = length.div_rem_floor(rect.size.scale) else panic("a scale is positive")
     expect division.remainder.is_zero()
     Number.units(division.quotient.to_int() else panic("it's small"))
+  })
+}
+
+// A photo to generate. With so few shapes, ties and exact fits are common.
+pub data Sample { width: Side, height: Side, is_favorite: Bool, limit: Limit? }
+pub type Side = Int where 1 <= it <= 5
+pub type Limit = Int where 1 <= it <= 400
+
+pub fn story_of(samples: [Sample]) -> List<Photo> {
+  List.filled_by(samples.size, index => {
+    sample = samples[index]
+    Photo {
+      number: index + 1,
+      proportions: Sides { width: Number(sample.width), height: Number(sample.height) },
+      is_favorite: sample.is_favorite,
+      limit: if sample.limit is some(limit) { Number(limit) } else { none },
+    }
+  })
+}
+
+// Lists each way to nest that many photos once. A row that starts with a row would be a repeat.
+pub fn every_nest(count: Size) -> List<Nest> {
+  if count == 1 { return [:photo] }
+  var nests = List<Nest>()
+  for cut in 1..count {
+    for first in every_nest(cut) {
+      for direction in Direction.all {
+        if first is :pair(inner, _, _, _) and inner == direction { continue }
+        for second in every_nest(count - cut) { nests.push(:pair(direction, cut, first, second)) }
+      }
+    }
+  }
+
+  nests
+}
+
+// These are the large Schröder numbers, which count the ways to slice a rectangle.
+expect [1, 2, 3, 4, 5, 6].map(count => every_nest(count).size) == [1, 2, 6, 22, 90, 394]
+
+pub fn sketch_of(nest: Nest, run: [Photo], canvas: Canvas) -> Frozen<Sketch> {
+  Frozen.of(match nest {
+    :photo => Sketch { outline: canvas.outline_of(run[0]), parts: :photo }
+    :pair(direction, count, first, second) => {
+      (a, b) = (sketch_of(first, run[..count], canvas), sketch_of(second, run[count..], canvas))
+      Sketch {
+        outline: canvas.join(direction, a.outline, b.outline),
+        parts: :pair(direction, a, b),
+      }
+    }
   })
 }
