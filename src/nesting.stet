@@ -1,0 +1,158 @@
+// Looks for good ways to nest a run of photos on one page. It builds each run's blocks from those
+// of shorter runs, and keeps the best block of each shape, since only the page knows which it
+// needs.
+import ./geometry { Direction }
+import ./photos { Photo }
+import ./sketches { Canvas, Outline, Sketch }
+
+// Every block of up to this many photos is kept, so a page of one more is searched in full.
+const keep_all_up_to = 5
+
+// How many of a page's blocks are rated in full. Six photos can be nested in 394 ways.
+const shortlist_size = 400
+
+// A run of up to this many photos is cut at every place, and a longer one into even strips.
+const cut_anywhere_up_to = 20
+
+// Shapes count as alike if the logarithms of their slopes round to the same number of steps from
+// the frame's. Those that are further from it than `max_steps` are all alike.
+const shape_step = 0.08
+const max_steps = 50
+
+type Blocks = List<Frozen<Sketch>>
+
+// The photos from `start` up to, but not including, `end`.
+pub data Run { start: Size, end: Size } where start < end
+
+pub type Nester { story: [Photo], canvas: Canvas, known: Map<Run, Frozen<Blocks>> }
+
+pub fn Nester.new(story: [Photo], canvas: Canvas) -> Nester {
+  Nester { story, canvas, known: Map() }
+}
+
+// Stands for all the rows, or all the columns, of one of `firsts` and one of `seconds`.
+data Cut { direction: Direction, firsts: Frozen<Blocks>, seconds: Frozen<Blocks> }
+
+fn each_join(cuts: [Cut], canvas: Canvas, visit: fn(Sketch)) {
+  for cut in cuts {
+    for first in cut.firsts.value {
+      // A row that starts with a row is the same as one that's cut earlier.
+      if first.outline.direction == cut.direction { continue }
+      for second in cut.seconds.value {
+        outline = canvas.join(cut.direction, first.outline, second.outline)
+        if outline.fits() {
+          visit(Sketch { outline, parts: :pair(cut.direction, first, second) })
+        }
+      }
+    }
+  }
+}
+
+// Blocks of one kind can stand in for each other as parts of a page.
+data Kind { direction: Direction?, steps: Int, favorite_is_smallest: Bool }
+
+fn Kind.of(outline: Outline, canvas: Canvas) -> Kind {
+  steps = ((outline.slope * canvas.height / canvas.width).ln() / shape_step).round()
+  Kind {
+    direction: outline.direction,
+    steps: steps.to_int_clamped(-max_steps, max_steps),
+    favorite_is_smallest: outline.smallest.is_favorite(),
+  }
+}
+
+fn best_of_each_kind(cuts: [Cut], canvas: Canvas) -> Frozen<Blocks> {
+  var blocks: Blocks = [], best = Map<Kind, (F64, Sketch)>()
+  each_join(cuts, canvas, sketch => {
+    outline = sketch.outline
+    if outline.count <= keep_all_up_to { return blocks.push(Frozen.of(sketch)) }
+
+    kind = Kind.of(outline, canvas)
+    merit = canvas.estimate(outline, min(outline.max_area(), canvas.share(outline.weight)))
+    if best.get(kind) is some((to_beat, _)) and to_beat >= merit { return }
+    best[kind] = (merit, sketch)
+  })
+
+  for _, (_, sketch) in best { blocks.push(Frozen.of(sketch)) }
+  Frozen.of(blocks)
+}
+
+fn Nester.blocks(edit self, run: Run) -> Frozen<Blocks> {
+  if @known.get(run) is some(known) { return known }
+
+  blocks = if run.end - run.start == 1 {
+    alone: Blocks = [
+      Frozen.of(Sketch { outline: @canvas.outline_of(@story[run.start]), parts: :photo }),
+    ]
+    Frozen.of(alone)
+  } else {
+    best_of_each_kind(@cuts(run), @canvas)
+  }
+
+  @known[run] = blocks
+  blocks
+}
+
+fn Nester.cuts(edit self, run: Run) -> List<Cut> {
+  count = run.end - run.start
+  var cuts = List<Cut>()
+  for direction in Direction.all {
+    if count <= cut_anywhere_up_to {
+      for at in run.start + 1..run.end {
+        firsts = @blocks(Run { ..run, end: at })
+        cuts.push(Cut { direction, firsts, seconds: @blocks(Run { ..run, start: at }) })
+      }
+    } else {
+      for strips in 2..=count.isqrt() + 1 { cuts.push(@cut_into_strips(run, direction, strips)) }
+      cuts.push(@cut_into_strips(run, direction, count))
+    }
+  }
+
+  cuts
+}
+
+// Joins the strips from the last one back, and returns the cut after the first.
+fn Nester.cut_into_strips(edit self, run: Run, direction: Direction, strips: Int) -> Cut {
+  var seconds = @blocks(run.strip(strips - 1, strips))
+  for index in reverse 1..strips - 1 {
+    cut = Cut { direction, firsts: @blocks(run.strip(index, strips)), seconds }
+    seconds = best_of_each_kind([cut], @canvas)
+  }
+
+  Cut { direction, firsts: @blocks(run.strip(0, strips)), seconds }
+}
+
+fn Run.strip(self, index: Int, strips: Int) -> Run {
+  count = @end - @start
+  Run { start: @start + count * index / strips, end: @start + count * (index + 1) / strips }
+}
+
+// Keeps the sketches with the highest estimates.
+type Shortlist { size: Size, entries: List<(F64, Sketch)> = [], to_beat: F64 = -F64.infinity() }
+
+fn Shortlist.offer(edit self, estimate: F64, sketch: Sketch) {
+  if estimate > @to_beat { @entries.push((estimate, sketch)) }
+  if @entries.size / 2 >= @size { @trim() }
+}
+
+fn Shortlist.trim(edit self) {
+  @entries.sort_by(entry => -entry.0)
+  if @entries.get(@size) is some((estimate, _)) { @to_beat = estimate }
+  @entries.truncate(@size)
+}
+
+// Returns promising ways to fill a page with the run, all different. Those in which a favorite
+// seems to be the smallest are chosen apart from the rest, so that they can't crowd them out.
+pub fn Nester.pages(edit self, run: Run, wanted: Size) -> List<Frozen<Sketch>> {
+  if run.end - run.start == 1 { return @blocks(run).value }
+
+  var sparing = Shortlist { size: max(wanted, shortlist_size) }
+  var slighting = Shortlist { size: sparing.size }
+  each_join(@cuts(run), @canvas, sketch => {
+    edit shortlist = if sketch.outline.smallest.is_favorite() { slighting } else { sparing }
+    shortlist.offer(@canvas.estimate(sketch.outline, sketch.outline.max_area()), sketch)
+  })
+
+  sparing.trim()
+  slighting.trim()
+  (sparing.entries + slighting.entries).map(entry => Frozen.of(entry.1))
+}
