@@ -17,3 +17,9 @@
 4. No photo is enlarged beyond its stated limit.
 5. No photo lies across the fold, or runs off its page.
 6. A layout that makes a favorite the smallest picture ranks below every one that doesn't.
+
+## Other rules
+- The score is the square root of the product of two geometric means: of each photo's area over its
+  ideal area, and of the part of each page that its block of photos fills. A favorite's ideal area,
+  and its weight in the mean, is 2.5 times another photo's.
+- Every page gets a photo, and a page break is within three photos of where an even share puts it.

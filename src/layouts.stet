@@ -6,6 +6,8 @@ import ./solver { Nest, Page, Picture }
 // A page takes the next `count` photos of the story.
 pub data PagePlan { count: Size, nest: Nest }
 
+pub const perfect_score = 1_000_000_000_000
+
 // What the search proposes. A higher score is better.
 pub data Plan { pages: List<PagePlan>, score: Size }
 

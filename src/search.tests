@@ -1,0 +1,115 @@
+import ./helpers { Sample, every_nest, story_of }
+import ./measure { Number, Sides }
+import ./solver { Page }
+import ./geometry
+
+type Few = List<Sample> where 1 <= it.size <= 5
+type Many = List<Sample> where 1 <= it.size <= 24
+type Pages = Int where 1 <= it <= 4
+type Gap = Int where 0 <= it <= 60
+
+fn album_of(story: [Photo], pages: Pages, gap: Gap) -> Album {
+  Album {
+    page: Sides { width: 300, height: 200 },
+    page_count: min(pages, story.size),
+    gap: Number(gap),
+  }
+}
+
+// Lists every way to share out and nest the photos.
+fn every_plan(photo_count: Size, page_count: Int) -> List<List<PagePlan>> {
+  if page_count == 0 {
+    return if photo_count == 0 { [[]] } else { [] }
+  }
+
+  var plans = List<List<PagePlan>>()
+  for count in 1..=photo_count {
+    for earlier in every_plan(photo_count - count, page_count - 1) {
+      for nest in every_nest(count) { plans.push(earlier + [PagePlan { count, nest }]) }
+    }
+  }
+
+  plans
+}
+
+fn area_of(rect: geometry.Rect) -> F64 {
+  rect.size.approximate(rect.size.width) * rect.size.approximate(rect.size.height)
+}
+
+// The score as NOTES.md gives it, worked out from the finished rectangles.
+fn plain_score(layout: Layout, book: Album) -> F64 {
+  frame = area_of(book.frame(book.side(0)))
+  pages = F64(book.page_count)
+  pictures = layout.pages.flat_map(page => page.pictures)
+  weights = pictures.map(picture => if picture.photo.is_favorite { 2.5 } else { 1.0 })
+  var sizes = 1.0, fill = 1.0
+  for index, picture in pictures {
+    share = weights[index] / weights.sum()
+    sizes *= (area_of(picture.rect) / (share * frame * pages)).pow(share)
+  }
+
+  for page in layout.pages { fill *= (area_of(page.bounds) / frame).pow(1.0 / pages) }
+  (sizes * fill).sqrt()
+}
+
+test "a few photos get the best of all layouts" (samples: Few, pages: Pages, gap: Gap) {
+  story = story_of(samples)
+  book = album_of(story, pages, gap)
+  all = every_plan(story.size, book.page_count)
+    .filter_map(plan => Plan { pages: plan, score: 0 }.solve(story, book))
+    .map(layout => (layout.favorite_is_smallest, plain_score(layout, book)))
+    .sorted_by(((is_smallest, score)) => (is_smallest, -score))
+
+  found = best_layouts(story, book, 4)
+  expect found.size == min(all.size, 4)
+  for index, layout in found {
+    expect layout.favorite_is_smallest == all[index].0
+    expect (F64(layout.score) / F64(layouts.perfect_score) - all[index].1).abs() < 1e-9
+  }
+}
+
+// Returns the left, top, right and bottom edges, with a gap added to the last two. Equal fractions
+// round to equal floats.
+fn edges(rect: geometry.Rect, gap: Number) -> List<F64> {
+  size = rect.size
+  extra = size.scale.mul_int(gap.units)
+  [rect.x, rect.y, rect.x.add(size.width).add(extra), rect.y.add(size.height).add(extra)].map(
+    edge => size.approximate(edge)
+  )
+}
+
+// Each side of each picture has to be on the outline, or face a neighbor from exactly a gap away.
+fn has_even_gaps(page: Page, gap: Number) -> Bool {
+  outline = edges(page.bounds, gap)
+  all = page.pictures.map(picture => edges(picture.rect, gap))
+  all.all(own => [0, 1, 2, 3].all(side => {
+    (low, high) = if side % 2 == 0 { (1, 3) } else { (0, 2) }
+    own[side] == outline[side]
+      or all.any(
+        other => other[(side + 2) % 4] == own[side]
+          and other[low] < own[high]
+          and own[low] < other[high]
+      )
+  }))
+}
+
+test "edges line up, with exactly a gap between neighbors" (samples: Many, pages: Pages, gap: Gap) {
+  story = story_of(samples)
+  book = album_of(story, pages, gap)
+  found = best_layouts(story, book, 2)
+  expect found.all(layout => layout.pages.all(page => has_even_gaps(page, book.gap)))
+
+  // If the gaps of a single row fit, then there is a layout.
+  if story.size * gap < 300 { expect not found.is_empty() }
+}
+
+test "a worse page is chosen if it keeps a favorite on another from being the smallest" {
+  story = photos.read_list("1:1 favorite max=70\n" + "3:2\n".repeat(7))
+  found = best_layouts(story, album_of(story, 3, 4), 1)
+  expect found.map(layout => layout.favorite_is_smallest) == [false]
+}
+
+test "nothing is found if the gap is wider than the page" {
+  story = photos.read_list("3:2\n3:2")
+  expect best_layouts(story, Album { ..album_of(story, 1, 0), gap: 300 }, 3).is_empty()
+}
