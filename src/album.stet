@@ -1,11 +1,9 @@
 // The album's pages, and the part of each that photos may use.
 import big { Integer }
 import ./geometry { Extent, Rect, at_most_chains }
-import ./measure { Sides, Spacing }
+import ./measure { Count, Sides, Spacing }
 
-pub type PageCount = Int where it >= 1, "has to be at least 1"
-
-pub data Album { page: Sides, page_count: PageCount, gap: Spacing, margin: Spacing = 0 }
+pub data Album { page: Sides, page_count: Count, gap: Spacing, margin: Spacing = 0 }
 
 // A left page has the fold at its right edge, and a right page at its left edge.
 pub type Side = single | left | right

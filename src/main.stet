@@ -1,29 +1,79 @@
-// The command: reads the options and the list of photos, and prints the result.
+// The command: reads the options and the list of photos, and prints the best layouts.
 import cli
 import io
 import system
-import ./photos
+import ./album { Album }
+import ./measure { Count, Sides, Spacing }
+import ./photos { Photo }
+import ./report
+import ./search
+
+const photos_per_spread = 10
 
 // Lays photos out on album pages, in rows and columns with even gaps, without cropping any.
 //
 // FILE, or standard input, has a line for each photo, in story order:
 //   [NAME] WIDTH:HEIGHT [favorite] [max=LONGER_SIDE]
-data Options { file: cli.FileOrDash? }
+//
+// Give every length in the same unit, such as millimeters.
+data Options {
+  file: cli.FileOrDash?,
+  page: Sides,                 // the size of one page, such as 300x200
+  gap: Spacing,                // the space between photos
+  margin: Spacing?,            // the least space at a page's edges (0 by default)
+  pages: Count?,               // how many pages to fill (two for every ten photos by default)
+  top: Count = 3,              // how many layouts to print
+  decimals: report.Decimals?,  // round to this many places, instead of printing exact fractions
+}
 
-Options is cli.Cli { file as "FILE" }
+Options is cli.Cli {
+  file as "FILE", page as "--page SIZE", gap as "--gap LENGTH", margin as "--margin LENGTH"
+}
 
-fn refuse(message: Str) -> u8 { io.report(2, "album: {system.unquoted_line(message)}") }
+type Refusal { exit_code: u8 = 2, message: Text }
+
+fn read_story(file: cli.FileOrDash?) -> List<Photo> {
+  input = io.reader_or_stdin(file?.path()).read_all() catch e { fail Refusal { message: "{e}" } }
+  text = input.utf8() else fail Refusal { message: "the list of photos isn't UTF-8" }
+  story = photos.read_list(text) catch e {
+    fail Refusal { message: "line {e.line_number}: {e.problem.message}" }
+  }
+
+  if story.is_empty() { fail Refusal { message: "the list has no photos" } }
+
+  story
+}
+
+fn album_for(photo_count: Size, options: Options) -> Album {
+  page_count = options.pages else min(2 * photo_count.ceil_div(photos_per_spread), photo_count)
+  if page_count > photo_count { fail Refusal { message: "there are more pages than photos" } }
+
+  book = Album { page: options.page, page_count, gap: options.gap, margin: options.margin else 0 }
+  if not book.has_room() {
+    fail Refusal { message: "the margin or the gap takes up the whole page" }
+  }
+
+  book
+}
+
+fn run(options: Options) -> Text {
+  story = read_story(options.file)
+  book = album_for(story.size, options)
+  ranked = search.best_layouts(story, book, options.top)
+  if ranked.is_empty() {
+    fail Refusal { exit_code: 1, message: "found no layout; try a smaller gap or more pages" }
+  }
+
+  report.describe(ranked, book, options.decimals)
+}
 
 fn main() -> u8 {
   options = cli.read<Options>("album") catch e { return cli.report(e) }
-  input = io.reader_or_stdin(options.file?.path()).read_all() catch e { return refuse("{e}") }
-  text = input.utf8() else return refuse("the list of photos isn't UTF-8")
-  story = photos.read_list(text) catch e {
-    return refuse("line {e.line_number}: {e.problem.message}")
+  output = run(options) catch refusal {
+    return io.report(refusal.exit_code, "album: {system.unquoted_line(refusal.message)}")
   }
 
-  if story.is_empty() { return refuse("the list has no photos") }
+  io.with_stdout(add => add(output)) catch e { return io.report(3, "album: output was lost: {e}") }
 
-  Console.print(story.size.with_noun("photo", "photos"))
   0
 }

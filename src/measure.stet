@@ -3,6 +3,7 @@
 pub type Number = Decimal(6)
 pub type Positive = Number where it > 0, "has to be more than 0"
 pub type Spacing = Number where it >= 0, "can't be negative"
+pub type Count = Int where it >= 1, "has to be at least 1"
 
 // The size of a page, or the proportions of a photo.
 pub data Sides { width: Positive, height: Positive }

@@ -2,6 +2,7 @@
 // of shorter runs, and keeps the best block of each shape, since only the page knows which it
 // needs.
 import ./geometry { Direction }
+import ./measure { Count }
 import ./photos { Photo }
 import ./sketches { Canvas, Outline, Sketch }
 
@@ -127,7 +128,7 @@ fn Run.strip(self, index: Int, strips: Int) -> Run {
 }
 
 // Keeps the sketches with the highest estimates.
-type Shortlist { size: Size, entries: List<(F64, Sketch)> = [], to_beat: F64 = -F64.infinity() }
+type Shortlist { size: Count, entries: List<(F64, Sketch)> = [], to_beat: F64 = -F64.infinity() }
 
 fn Shortlist.offer(edit self, estimate: F64, sketch: Sketch) {
   if estimate > @to_beat { @entries.push((estimate, sketch)) }
@@ -142,7 +143,7 @@ fn Shortlist.trim(edit self) {
 
 // Returns promising ways to fill a page with the run, all different. Those in which a favorite
 // seems to be the smallest are chosen apart from the rest, so that they can't crowd them out.
-pub fn Nester.pages(edit self, run: Run, wanted: Size) -> List<Frozen<Sketch>> {
+pub fn Nester.pages(edit self, run: Run, wanted: Count) -> List<Frozen<Sketch>> {
   if run.end - run.start == 1 { return @blocks(run).value }
 
   var sparing = Shortlist { size: max(wanted, shortlist_size) }

@@ -9,6 +9,10 @@ pub data Photo {
   limit: Positive? = none,  // The most that its longer side may measure.
 }
 
+pub fn Photo.label(self) -> Text {
+  if @is_favorite { "{@number}*" } else { "{@number}" }
+}
+
 pub table Problem | message: Str {
   bad_proportions | "expected proportions such as 3:2, with only `favorite` or max=LENGTH after them"
   bad_limit       | "max= needs a length above 0, such as max=250"

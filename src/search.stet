@@ -3,6 +3,7 @@ import parallel
 import ./album { Album }
 import ./layouts { Layout, PagePlan, Plan }
 import ./nesting { Nester, Run }
+import ./measure { Count }
 import ./photos { Photo }
 import ./sketches { Canvas, Rating, Sketch }
 
@@ -23,7 +24,7 @@ type Drafts = List<Frozen<Draft>>
 
 // Drops the drafts that can't be part of one of the `wanted` best layouts. A low score isn't enough
 // for that, since a draft's small photo may be what keeps a favorite from being the smallest.
-fn contenders(take drafts: List<Draft>, wanted: Size) -> Drafts {
+fn contenders(take drafts: List<Draft>, wanted: Count) -> Drafts {
   drafts.sort_by(draft => -draft.rating.score)
   var kept: Drafts = [], safeties = List<F64>()
   for draft in take drafts {
@@ -53,7 +54,7 @@ fn page_options(
   story: [Photo],
   book: Album,
   canvas: Canvas,
-  wanted: Size,
+  wanted: Count,
 ) -> List<(Run, Drafts)> {
   var nester = Nester(story, canvas), options = List<(Run, Drafts)>()
   for start in starts(page, book.page_count, story.size) {
@@ -72,7 +73,7 @@ fn page_options(
 fn add_page(
   so_far: Map<Size, Drafts>,
   options: [(Run, Drafts)],
-  wanted: Size,
+  wanted: Count,
 ) -> Map<Size, Drafts> {
   var longer = Map<Size, List<Draft>>()
   for (run, pages) in options {
@@ -107,7 +108,7 @@ fn plan_of(whole: Frozen<Draft>) -> Plan {
 }
 
 // Returns up to `wanted` layouts, the best first.
-pub fn best_layouts(story: [Photo], book: Album, wanted: Size) -> List<Layout> {
+pub fn best_layouts(story: [Photo], book: Album, wanted: Count) -> List<Layout> {
   require book.page_count <= story.size, book.has_room()
   claim every layout in result { layout.lays_out(story, book) }
   claim layouts.is_ranked(result) and result.size <= wanted
@@ -121,7 +122,7 @@ pub fn best_layouts(story: [Photo], book: Album, wanted: Size) -> List<Layout> {
   found
 }
 
-fn best_plans(story: [Photo], book: Album, wanted: Size) -> List<Plan> {
+fn best_plans(story: [Photo], book: Album, wanted: Count) -> List<Plan> {
   claim result.size <= wanted
 
   canvas = Canvas(story, book)

@@ -19,11 +19,10 @@ expect_text() {
 }
 
 printf '3:2\n2:3\n' > in
-echo '2 photos' > expected
-expect_exit 0 "$PROGRAM" in
-diff expected out
+expect_exit 0 "$PROGRAM" in --page 302x200 --gap 4
+expect_text out 'Leftover margin: left 0, right 2, top 0, bottom 0'
 
-expect_exit 2 "$PROGRAM" missing
+expect_exit 2 "$PROGRAM" missing --page 302x200 --gap 4
 expect_text err 'no such file or folder'
 
 expect_exit 0 "$PROGRAM" --help
