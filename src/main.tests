@@ -20,12 +20,29 @@ test "a list that can't be used is refused" with scenarios {
   })
 }
 
-test "one page is printed as exact rectangles" with scenarios {
+test "one page is drawn, and printed as exact rectangles" with scenarios {
   with_tool(() => {
     list = "first kiss 2:3 favorite\nrings 3:2\n3:2"
     expect run_command("--page 300x220 --gap 5 --pages 1 --top 1", input: list) == CommandResult {
       stdout: """
         === Layout 1: score 94.0 ===
+
+        ╔══════════════════════════════════════╗
+        ║┌────────────────┐┌──────────────────┐║
+        ║│                ││                  │║
+        ║│                ││                  │║
+        ║│                ││        2         │║
+        ║│                ││                  │║
+        ║│                ││                  │║
+        ║│       1*       │└──────────────────┘║
+        ║│                │┌──────────────────┐║
+        ║│                ││                  │║
+        ║│                ││                  │║
+        ║│                ││        3         │║
+        ║│                ││                  │║
+        ║│                ││                  │║
+        ║└────────────────┘└──────────────────┘║
+        ╚══════════════════════════════════════╝
 
         Page 1
         photo          x          y        width      height

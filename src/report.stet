@@ -2,6 +2,7 @@
 import big { Integer }
 import unicode
 import ./album { Album }
+import ./drawing
 import ./geometry { Extent }
 import ./layouts { Layout }
 import ./measure { Number }
@@ -88,6 +89,10 @@ pub fn describe(ranked: [Layout], book: Album, decimals: Decimals?) -> Text {
   for place, layout in ranked {
     paragraphs.push(heading(layout, place + 1))
     for index, page in layout.pages {
+      if book.side(index) is not :right {
+        paragraphs.push(drawing.draw(layout.pages[index..].first_items(2), book))
+      }
+
       title = "Page {index + 1}{side_note(book.side(index))}\n"
       paragraphs.push(title + rectangle_table(page, decimals) + margin_line(page, book, decimals))
     }
