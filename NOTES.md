@@ -21,5 +21,6 @@
 ## Other rules
 - The score is the square root of the product of two geometric means: of each photo's area over its
   ideal area, and of the part of each page that its block of photos fills. A favorite's ideal area,
-  and its weight in the mean, is 2.5 times another photo's.
+  and its weight in the mean, is 2.5 times another photo's. A page counts as 0.7 times as full if
+  its smallest picture is a favorite, unless it has only favorites.
 - Every page gets a photo, and a page break is within three photos of where an even share puts it.

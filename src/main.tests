@@ -81,7 +81,7 @@ test "a full page ranks second if its favorite is the smallest" with scenarios {
     output = run_command("--page 300x100 --gap 0 --pages 1", input: "1:1 *\n2:1").stdout
     expect output.lines().filter(line => line.starts_with("===")) == [
       "=== Layout 1: score 22.2 ===",
-      "=== Layout 2: score 86.0, but a favorite is the smallest picture ===",
+      "=== Layout 2: score 71.9, but a favorite is the smallest picture ===",
     ]
   })
 }

@@ -36,6 +36,14 @@ fn area_of(rect: geometry.Rect) -> F64 {
   rect.size.approximate(rect.size.width) * rect.size.approximate(rect.size.height)
 }
 
+fn slights_a_favorite(page: Page) -> Bool {
+  others = page.pictures.filter(picture => not picture.photo.is_favorite)
+  not others.is_empty() and page.pictures.any(picture => {
+    picture.photo.is_favorite
+      and others.all(other => picture.rect.size.compare_area(other.rect.size) <= 0)
+  })
+}
+
 // The score as NOTES.md gives it, worked out from the finished rectangles.
 fn plain_score(layout: Layout, book: Album) -> F64 {
   frame = area_of(book.frame(book.side(0)))
@@ -48,7 +56,11 @@ fn plain_score(layout: Layout, book: Album) -> F64 {
     sizes *= (area_of(picture.rect) / (share * frame * pages)).pow(share)
   }
 
-  for page in layout.pages { fill *= (area_of(page.bounds) / frame).pow(1.0 / pages) }
+  for page in layout.pages {
+    factor = if slights_a_favorite(page) { 0.7 } else { 1.0 }
+    fill *= (factor * area_of(page.bounds) / frame).pow(1.0 / pages)
+  }
+
   (sizes * fill).sqrt()
 }
 

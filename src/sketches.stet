@@ -8,8 +8,9 @@ import ./solver { Nest }
 // How many times an ordinary photo's area a favorite would ideally have.
 const favorite_weight = 2.5
 
-// How much filling the page counts for, beside giving each photo its share.
-const fill_importance = 1.0
+// A smaller photo on some far page is little comfort, so a page on which a favorite is smaller than
+// all the ordinary photos counts as only this full.
+const slight_factor = 0.7
 
 // Two sizes that are closer than this, as a ratio, may be equal but for rounding.
 const tolerance = 1.000_000_001
@@ -42,9 +43,7 @@ pub fn Rating.plus(self, more: Rating) -> Rating {
 }
 
 // Turns the score into a fraction, which is 1 for a perfect album of any length.
-pub fn Rating.quality(self, page_count: Int) -> F64 {
-  (@score / (F64(page_count) * (1.0 + fill_importance))).exp()
-}
+pub fn Rating.quality(self, page_count: Int) -> F64 { (@score / F64(page_count)).exp().sqrt() }
 
 // What the search needs to know of a block, whose width is `slope * height + offset`.
 pub data Outline {
@@ -157,7 +156,7 @@ fn Canvas.size_score(self, outline: Outline, area: F64) -> F64 {
   (outline.balance + outline.weight * (area / @share(1.0)).ln()) / @weight
 }
 
-fn Canvas.fill_score(self, area: F64) -> F64 { fill_importance * (area / (@width * @height)).ln() }
+fn Canvas.fill_score(self, area: F64) -> F64 { (area / (@width * @height)).ln() }
 
 // Guesses the score of a block that has this area, without visiting its photos.
 pub fn Canvas.estimate(self, outline: Outline, area: F64) -> F64 {
@@ -166,8 +165,10 @@ pub fn Canvas.estimate(self, outline: Outline, area: F64) -> F64 {
 
 // Rates a sketch as a whole page, from the real sizes of its photos.
 pub fn Canvas.rate(self, sketch: Sketch) -> Rating {
-  fill = Rating { score: @fill_score(sketch.outline.max_area()) }
-  fill.plus(@rate_photos(sketch, sketch.outline.max_height))
+  sizes = @rate_photos(sketch, sketch.outline.max_height)
+  is_slight = sizes.smallest.is_favorite() and sizes.smallest.other.is_finite()
+  penalty = if is_slight { F64(slight_factor).ln() } else { 0.0 }
+  sizes.plus(Rating { score: @fill_score(sketch.outline.max_area()) + penalty })
 }
 
 fn Canvas.rate_photos(self, sketch: Sketch, height: F64) -> Rating {
