@@ -16,6 +16,7 @@ pub fn Photo.label(self) -> Text {
 pub table Problem | message: Str {
   bad_proportions | "expected proportions such as 3:2, with only `favorite` or max=LENGTH after them"
   bad_limit       | "max= needs a length above 0, such as max=250"
+  two_proportions | "there are two proportions; for a limit, write max=LENGTH"
   two_limits      | "max= is given twice"
   early_mark      | "* and max= go after the proportions"
 }
@@ -25,6 +26,7 @@ pub data BadLine { line_number: Int, problem: Problem }
 // Reads from the end of the line, so that a name may have several words.
 fn read_photo(line: Str, number: Int) -> Photo {
   var words = line.words().list(), is_favorite = false, limit: Positive? = none
+  if words.find("#") is some(comment) { words.truncate(comment) }
   while words.pop() is some(word) {
     if word == "favorite" or word == "*" {
       is_favorite = true
@@ -34,7 +36,11 @@ fn read_photo(line: Str, number: Int) -> Photo {
     } else {
       proportions = Sides.read(word) else fail Problem.bad_proportions
 
-      // A mark that was taken for part of the name would be ignored without a word.
+      // If these were taken for part of the name, they'd be silently ignored.
+      if words.last() is some(last) and Sides.read(last) is not none {
+        fail Problem.two_proportions
+      }
+
       if words.any(early => early == "*" or early.starts_with("max=")) { fail Problem.early_mark }
       return Photo { number, name: words.join(" "), proportions, is_favorite, limit }
     }
@@ -43,7 +49,7 @@ fn read_photo(line: Str, number: Int) -> Photo {
   fail Problem.bad_proportions
 }
 
-// Skips blank lines, and comments, which are lines that start with #.
+// Skips blank lines, and those that start with #.
 pub fn read_list(text: Str) -> List<Photo> {
   var story = List<Photo>()
   for index, line in text.trim_prefix("\u{feff}").lines() {

@@ -20,6 +20,11 @@ test "photos are numbered without the comments and blank lines, and need no name
   ]
 }
 
+test "a comment may end a line" {
+  expect read_list("table #4 3:2 # was 4:5")
+    == [Photo { number: 1, name: "table #4", proportions: landscape }]
+}
+
 test "a mistake is reported with its line" {
   (line, problem) = each(
     ("rings", Problem.bad_proportions),
@@ -27,6 +32,7 @@ test "a mistake is reported with its line" {
     ("rings 3:0", Problem.bad_proportions),
     ("rings 3:2 250", Problem.bad_proportions),
     ("rings 3:2 favorit", Problem.bad_proportions),
+    ("rings 3:2 100x80", Problem.two_proportions),
     ("rings 3:2 max=0", Problem.bad_limit),
     ("rings 3:2 max=9cm", Problem.bad_limit),
     ("rings 3:2 max=90 max=80", Problem.two_limits),
