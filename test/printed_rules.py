@@ -1,0 +1,105 @@
+#!/usr/bin/env python3
+"""Runs the built program, $PROGRAM, and checks the rules on the fractions that it prints."""
+import os
+import random
+import re
+import subprocess
+from collections import namedtuple
+from fractions import Fraction
+
+Photo = namedtuple("Photo", "name shape is_favorite limit")
+Rect = namedtuple("Rect", "left top right bottom")
+
+SHAPES = ["3:2", "3:2", "3:2", "2:3", "2:3", "1:1", "4:5", "16:9", "2.39:1", "6016:4016"]
+
+
+def make_story(rng, count):
+    return [
+        Photo(f"img{n}", rng.choice(SHAPES), rng.random() < 0.25, rng.choice([None] * 6 + [60, 150]))
+        for n in range(count)
+    ]
+
+
+def line_of(photo):
+    limit = f"max={photo.limit}" if photo.limit else ""
+    return f"{photo.name} {photo.shape} {'favorite' * photo.is_favorite} {limit}\n"
+
+
+def number(text):
+    return sum(Fraction(part) for part in text.split())
+
+
+def bounds_of(rects):
+    lefts, tops, rights, bottoms = zip(*rects)
+    return Rect(min(lefts), min(tops), max(rights), max(bottoms))
+
+
+def is_tiled(rects, gap):
+    """Says whether the rectangles split, again and again, into aligned parts that are a gap apart."""
+    for cut in range(1, len(rects)):
+        a, b = bounds_of(rects[:cut]), bounds_of(rects[cut:])
+        is_row = (a.right + gap, a.top, a.bottom) == (b.left, b.top, b.bottom)
+        is_column = (a.bottom + gap, a.left, a.right) == (b.top, b.left, b.right)
+        if is_row or is_column:
+            return is_tiled(rects[:cut], gap) and is_tiled(rects[cut:], gap)
+    return len(rects) == 1
+
+
+def check_page(text, width, height, gap):
+    """Returns each photo's name, width and height."""
+    title, _, *rows, margins = text.splitlines()
+    pictures, rects = [], []
+    for row in rows:
+        label, *cells = re.split(" {2,}", row)
+        x, y, w, h = map(number, cells)
+        pictures.append((label.split()[1], w, h))
+        rects.append(Rect(x, y, x + w, y + h))
+
+    assert is_tiled(rects, gap), text
+    left, right, top, bottom = map(number, re.findall(r"\d[\d /]*", margins))
+    assert bounds_of(rects) == (left, top, width - right, height - bottom), text
+    assert "left of" not in title or 2 * right >= gap, text
+    assert "right of" not in title or 2 * left >= gap, text
+    return pictures
+
+
+def check_layout(text, story, page_count, width, height, gap):
+    """Returns the key that the layout should be ranked by."""
+    pages = re.findall(r"^Page .*?^Leftover[^\n]*", text, re.M | re.S)
+    assert len(pages) == page_count
+    pictures = [picture for page in pages for picture in check_page(page, width, height, gap)]
+    assert [name for name, _, _ in pictures] == [photo.name for photo in story]
+
+    smallest = min(w * h for _, w, h in pictures)
+    is_slighted = False
+    for photo, (_, w, h) in zip(story, pictures):
+        across, down = map(Fraction, photo.shape.split(":"))
+        assert w > 0 and w * down == h * across, photo
+        assert photo.limit is None or max(w, h) <= photo.limit, photo
+        is_slighted |= photo.is_favorite and w * h == smallest
+
+    assert is_slighted == ("a favorite is the smallest" in text)
+    return is_slighted, -float(re.search(r"score ([\d.]+)", text)[1])
+
+
+def check(story, page_count, width, height, gap, top):
+    options = f"--page {width}x{height} --gap {gap} --pages {page_count} --top {top}".split()
+    listing = "".join(map(line_of, story))
+    output = subprocess.check_output([os.environ["PROGRAM"], *options], input=listing, encoding="utf-8")
+    layouts = output.split("=== Layout")[1:]
+    keys = [check_layout(text, story, page_count, width, height, Fraction(gap)) for text in layouts]
+    assert 1 <= len(keys) <= top and keys == sorted(keys)
+    assert len({text.partition("\n")[2].strip() for text in layouts}) == len(layouts)
+
+
+if __name__ == "__main__":
+    rng = random.Random(2027)
+    for _ in range(60):
+        story = make_story(rng, rng.randint(1, 14))
+        page_count = rng.randint(1, min(len(story), 4))
+        width, height = rng.choice([(300, 300), (350, 250), (210, 297)])
+        check(story, page_count, width, height, rng.choice(["0", "3.175", "5", "15"]), top=25)
+
+    # A very long album, and a very crowded page.
+    check(make_story(rng, 1000), 200, 300, 300, "4", top=3)
+    check(make_story(rng, 100), 1, 600, 400, "2", top=3)
