@@ -35,15 +35,17 @@ fn favorite_is_smallest(pictures: [Picture]) -> Bool {
   })
 }
 
-// Says that all of a page's pictures are on it, clear of the margins, the fold and each other.
-pub spec fn is_clear(page: Page, book: Album, side: album.Side) -> Bool {
-  solver.are_apart(page.pictures, book.gap)
+// Says that a page's pictures have even gaps, and are clear of each other, the margins and the
+// fold.
+pub spec fn is_tidy(page: Page, book: Album, side: album.Side) -> Bool {
+  solver.are_tiled(page.pictures, page.bounds, book.gap)
+    and solver.are_apart(page.pictures, book.gap)
     and every picture in page.pictures { book.has_place_for(picture.rect, side) }
 }
 
 fn solve_page(nest: Nest, run: [Photo], book: Album, side: album.Side) -> Page? {
   claim if result is some(page) { page.pictures.map(picture => picture.photo) == run }
-  claim if result is some(page) { is_clear(page, book, side) }
+  claim if result is some(page) { is_tidy(page, book, side) }
 
   frame = book.frame(side)
   page = try solver.solve(nest, run, frame, book.gap)
@@ -58,11 +60,11 @@ pub spec fn photos_on(pages: [Page]) -> [Photo] {
   pages.flat_map(page => page.pictures.map(picture => picture.photo))
 }
 
-// Says that the album's pages show every photo once, in story order, and are all clear.
+// Says that the album's pages show every photo once, in story order, and are all tidy.
 pub spec fn Layout.lays_out(self, story: [Photo], book: Album) -> Bool {
   photos_on(@pages) == story
     and @pages.size == book.page_count
-    and every index in 0..@pages.size { is_clear(@pages[index], book, book.side(index)) }
+    and every index in 0..@pages.size { is_tidy(@pages[index], book, book.side(index)) }
 }
 
 // Returns none if the gaps leave no room for one of the photos.
@@ -74,7 +76,7 @@ pub fn Plan.solve(self, story: [Photo], book: Album) -> Layout? {
   for index, plan in @pages {
     invariant pages.size == index and start == @pages[..index].sum(page => page.count)
     invariant 0 <= start <= story.size and photos_on(pages) == story[..start]
-    invariant every done in 0..index { is_clear(pages[done], book, book.side(done)) }
+    invariant every done in 0..index { is_tidy(pages[done], book, book.side(done)) }
 
     end = start + plan.count
     pages.push(try solve_page(plan.nest, story[start..end], book, book.side(index)))

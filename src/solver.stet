@@ -27,6 +27,22 @@ pub spec fn are_apart(pictures: [Picture], gap: Spacing) -> Bool {
   }
 }
 
+// Says that the pictures fill `whole` as nested rows and columns, with exactly one gap at each cut.
+pub spec fn are_tiled(pictures: [Picture], whole: Rect, gap: Spacing) -> Bool {
+  decreases pictures.size
+
+  if pictures.size == 1 { return pictures[0].rect == whole }
+  any count in 1..pictures.size {
+    any a: Rect {
+      any b: Rect {
+        are_tiled(pictures[..count], a, gap)
+          and are_tiled(pictures[count..], b, gap)
+          and (whole.is_cut_into(a, b, :row, gap) or whole.is_cut_into(a, b, :column, gap))
+      }
+    }
+  }
+}
+
 type Parts = photo(Photo) | pair(Direction, Block, Block)
 
 // A nest with its equation solved. At any size up to `largest`, its photos are within their limits.
@@ -113,6 +129,7 @@ fn Block.place(self, rect: Rect) -> List<Picture>? {
   }
 
   claim if result is some(pictures) { rect.size.is_positive() and are_apart(pictures, @gap) }
+  claim if result is some(pictures) { are_tiled(pictures, rect, @gap) }
 
   proof geometry.sides_grow_together(@shape, rect.size, @largest)
   match @parts {
@@ -132,6 +149,7 @@ fn Block.place(self, rect: Rect) -> List<Picture>? {
       in_b = try second.place(b)
       proof geometry.parts_stay_inside(rect, a, b, direction, @gap)
       proof pictures_combine(rect, a, b, in_a, in_b, @gap)
+      proof tilings_combine(rect, a, b, direction, in_a, in_b, @gap)
       in_a + in_b
     }
   }
@@ -149,6 +167,7 @@ pub fn solve(nest: Nest, run: [Photo], frame: Rect, gap: Spacing) -> Page? {
   }
 
   claim if result is some(page) { are_apart(page.pictures, gap) }
+  claim if result is some(page) { are_tiled(page.pictures, page.bounds, gap) }
 
   block = Block(nest, run, frame.size, gap)
   filling = block.shape.largest_in(frame.size)

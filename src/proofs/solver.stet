@@ -48,3 +48,22 @@ proof fn pictures_combine(
     geometry.contents_keep_order(a, b, early.rect, late.rect, gap)
   }
 }
+
+proof fn tilings_combine(
+  whole: Rect,
+  a: Rect,
+  b: Rect,
+  direction: Direction,
+  in_a: [Picture],
+  in_b: [Picture],
+  gap: Spacing,
+) {
+  require whole.is_cut_into(a, b, direction, gap), are_tiled(in_a, a, gap), are_tiled(in_b, b, gap)
+  claim are_tiled(in_a + in_b, whole, gap)
+
+  prove in_a.size > 0 and in_b.size > 0
+  prove (in_a + in_b)[..in_a.size] == in_a and (in_a + in_b)[in_a.size..] == in_b
+  prove are_tiled((in_a + in_b)[..in_a.size], a, gap)
+    and are_tiled((in_a + in_b)[in_a.size..], b, gap)
+  prove whole.is_cut_into(a, b, :row, gap) or whole.is_cut_into(a, b, :column, gap)
+}
