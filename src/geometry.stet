@@ -142,7 +142,6 @@ pub fn Shape.smaller(self, a: Extent, b: Extent) -> Extent {
   claim result.fits_in(a) and result.fits_in(b)
 
   proof sides_grow_together(self, a, b)
-  proof sides_grow_together(self, b, a)
   if a.height.mul(b.scale).compare(b.height.mul(a.scale)) <= 0 { a } else { b }
 }
 
@@ -233,7 +232,6 @@ pub fn Rect.center(self, size: Extent) -> Rect {
     },
   }
 
-  proof fitting_chains(centered.size, size, @size)
   proof centered_is_inside(self, centered)
   centered
 }

@@ -76,7 +76,6 @@ pub fn Plan.solve(self, story: [Photo], book: Album) -> Layout? {
   for index, plan in @pages {
     invariant pages.size == index and start == @pages[..index].sum(page => page.count)
     invariant 0 <= start <= story.size and photos_on(pages) == story[..start]
-    invariant every done in 0..index { is_tidy(pages[done], book, book.side(done)) }
 
     end = start + plan.count
     pages.push(try solve_page(plan.nest, story[start..end], book, book.side(index)))

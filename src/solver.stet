@@ -135,6 +135,8 @@ fn Block.place(self, rect: Rect) -> List<Picture>? {
   match @parts {
     :photo(photo) => {
       if not rect.size.has_area() { return none }
+
+      // Solving its own equation is what keeps a photo from being cropped.
       proof geometry.shape_keeps_proportions(@shape, photo.proportions, rect.size)
       proof smaller_is_within_limit(photo, rect.size, @largest)
       [Picture { photo, rect }]
@@ -142,7 +144,6 @@ fn Block.place(self, rect: Rect) -> List<Picture>? {
     :pair(direction, first, second) => {
       (a, b) = rect.cut(direction, first.shape, @gap)
       proof geometry.rest_fits(rect, a, b, @shape, first.shape, second.shape, direction, @gap)
-      proof parts_are_no_thicker(rect, a, b, direction, @gap)
       proof thickness_chains(a.size, rect.size, @largest, first.largest, direction)
       proof thickness_chains(b.size, rect.size, @largest, second.largest, direction)
       in_a = try first.place(a)
@@ -177,6 +178,5 @@ pub fn solve(nest: Nest, run: [Photo], frame: Rect, gap: Spacing) -> Page? {
   proof geometry.fitting_chains(size, filling, frame.size)
   proof geometry.fitting_chains(bounds.size, size, block.largest)
   pictures = try block.place(bounds)
-  proof pictures_stay_inside(frame, bounds, pictures)
   Page { bounds, pictures }
 }

@@ -87,20 +87,11 @@ pub proof fn same_size_is_allowed(shape: Shape, a: Extent, b: Extent) {
 pub proof fn fitting_chains(a: Extent, b: Extent, c: Extent) {
   claim if a.is_no_wider(b) and b.is_no_wider(c) { a.is_no_wider(c) }
   claim if a.is_no_taller(b) and b.is_no_taller(c) { a.is_no_taller(c) }
-
-  (a_scale, b_scale, c_scale) = (a.scale.value(), b.scale.value(), c.scale.value())
-  at_most_chains(a.width.value(), a_scale, b.width.value(), b_scale, c.width.value(), c_scale)
-  at_most_chains(a.height.value(), a_scale, b.height.value(), b_scale, c.height.value(), c_scale)
 }
 
 pub proof fn holding_chains(a: Rect, b: Rect, c: Rect) {
   require a.holds(b), b.holds(c)
   claim a.holds(c)
-
-  at_most_chains(a.left(), a.scale(), b.left(), b.scale(), c.left(), c.scale())
-  at_most_chains(a.top(), a.scale(), b.top(), b.scale(), c.top(), c.scale())
-  at_most_chains(c.right(), c.scale(), b.right(), b.scale(), a.right(), a.scale())
-  at_most_chains(c.bottom(), c.scale(), b.bottom(), b.scale(), a.bottom(), a.scale())
 }
 
 pub proof fn parts_stay_inside(whole: Rect, a: Rect, b: Rect, direction: Direction, gap: Spacing) {
@@ -112,6 +103,7 @@ pub proof fn contents_keep_order(a: Rect, b: Rect, in_a: Rect, in_b: Rect, gap: 
   require a.comes_before(b, gap), a.holds(in_a), b.holds(in_b)
   claim in_a.comes_before(in_b, gap)
 
+  // Across and down alike, the edges come in the order in_a, a, b, in_b.
   (right, bottom) = (a.right() + gap.units * a.scale(), a.bottom() + gap.units * a.scale())
   inner_gap = gap.units * in_a.scale()
   at_most_chains(right, a.scale(), b.left(), b.scale(), in_b.left(), in_b.scale())

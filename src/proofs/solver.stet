@@ -5,25 +5,14 @@ proof fn smaller_is_within_limit(photo: Photo, size: Extent, largest: Extent) {
   claim is_within_limit(photo, size)
 }
 
-proof fn parts_are_no_thicker(whole: Rect, a: Rect, b: Rect, direction: Direction, gap: Spacing) {
-  require whole.is_cut_into(a, b, direction, gap)
-  claim is_no_thicker(a.size, whole.size, direction)
-    and is_no_thicker(b.size, whole.size, direction)
-}
-
 proof fn thickness_chains(a: Extent, b: Extent, c: Extent, d: Extent, direction: Direction) {
   require is_no_thicker(a, b, direction), b.fits_in(c), is_no_thicker(c, d, direction)
   claim is_no_thicker(a, d, direction)
-
-  geometry.fitting_chains(a, b, c)
-  geometry.fitting_chains(a, c, d)
 }
 
 proof fn pictures_stay_inside(outer: Rect, inner: Rect, pictures: [Picture]) {
   require outer.holds(inner), every picture in pictures { inner.holds(picture.rect) }
-  claim every picture in pictures { outer.holds(picture.rect) } by {
-    geometry.holding_chains(outer, inner, picture.rect)
-  }
+  claim every picture in pictures { outer.holds(picture.rect) }
 }
 
 proof fn pictures_combine(
@@ -61,9 +50,5 @@ proof fn tilings_combine(
   require whole.is_cut_into(a, b, direction, gap), are_tiled(in_a, a, gap), are_tiled(in_b, b, gap)
   claim are_tiled(in_a + in_b, whole, gap)
 
-  prove in_a.size > 0 and in_b.size > 0
   prove (in_a + in_b)[..in_a.size] == in_a and (in_a + in_b)[in_a.size..] == in_b
-  prove are_tiled((in_a + in_b)[..in_a.size], a, gap)
-    and are_tiled((in_a + in_b)[in_a.size..], b, gap)
-  prove whole.is_cut_into(a, b, :row, gap) or whole.is_cut_into(a, b, :column, gap)
 }
