@@ -1,4 +1,109 @@
 # Album pages without cropping
 
 A command that sizes photos in nested rows and columns, so that they fill album pages with even gaps
-and keep their shapes.
+and keep their shapes. It prints the best layouts that it finds, with a drawing of each page.
+
+## Running it
+
+List the photos in story order, one to a line, as examples/ceremony.txt does:
+
+    # name      proportions  marks
+    arrival     3:2
+    bouquet     2:3
+    aisle       3:2
+    vows        3:2          favorite
+    rings       1:1          max=110
+    first kiss  2:3          favorite
+    confetti    4:5
+    guests      3:2
+
+Only the proportions are needed, and pixels such as `6000x4000` will do. The marks go after them:
+`favorite` (or `*`), and `max=`, the most that the photo's longer side may measure. Give every length
+in one unit, with up to six decimal places.
+
+    stet build
+    tmp/main examples/ceremony.txt --page 300x300 --gap 5 --top 1
+
+That prints:
+
+    === Layout 1: score 79.4 ===
+
+    ╔══════════════════════════════════════╤══════════════════════════════════════╗
+    ║┌─────────────┐┌─────┐┌──────────────┐┊  ┌─────────────┐┌─────────────────┐  ║
+    ║│             ││     ││              │┊  │             ││                 │  ║
+    ║│      1      ││  2  ││      3       │┊  │             ││                 │  ║
+    ║│             ││     ││              │┊  │      5      ││                 │  ║
+    ║│             ││     ││              │┊  │             ││                 │  ║
+    ║└─────────────┘└─────┘└──────────────┘┊  │             ││        7        │  ║
+    ║┌────────────────────────────────────┐┊  │             ││                 │  ║
+    ║│                                    │┊  └─────────────┘│                 │  ║
+    ║│                                    │┊  ┌─────────────┐│                 │  ║
+    ║│                                    │┊  │             ││                 │  ║
+    ║│                                    │┊  │             ││                 │  ║
+    ║│                                    │┊  │             │└─────────────────┘  ║
+    ║│                 4*                 │┊  │             │┌─────────────────┐  ║
+    ║│                                    │┊  │     6*      ││                 │  ║
+    ║│                                    │┊  │             ││                 │  ║
+    ║│                                    │┊  │             ││        8        │  ║
+    ║│                                    │┊  │             ││                 │  ║
+    ║│                                    │┊  │             ││                 │  ║
+    ║└────────────────────────────────────┘┊  └─────────────┘└─────────────────┘  ║
+    ╚══════════════════════════════════════╧══════════════════════════════════════╝
+
+    Page 1, left of the fold
+    photo      x          y          width      height
+    1 arrival  0          9 17/132   117 27/44  78 9/22
+    2 bouquet  122 27/44  9 17/132   52 3/11    78 9/22
+    3 aisle    179 39/44  9 17/132   117 27/44  78 9/22
+    4* vows    0          92 71/132  297 1/2    198 1/3
+    Leftover margin: left 0, right 2 1/2, top 9 17/132, bottom 9 17/132
+
+    Page 2, right of the fold
+    photo          x         y         width      height
+    5 rings        22 1/92   10        110        110
+    6* first kiss  22 1/92   125       110        165
+    7 confetti     137 1/92  10        143 11/23  179 8/23
+    8 guests       137 1/92  194 8/23  143 11/23  95 15/23
+    Leftover margin: left 22 1/92, right 19 47/92, top 10, bottom 10
+
+The numbers are exact, and x and y are measured from the top left corner of the photo's own page. A
+score of 100 would mean full pages, with ordinary photos of one size and favorites 2.5 times that.
+
+| Option | Meaning | Default |
+|-|-|-|
+| `FILE` | the list of photos | standard input |
+| `--page WIDTHxHEIGHT` | the size of one page, which is half a spread | required |
+| `--gap LENGTH` | the space between photos | required |
+| `--margin LENGTH` | the least space at a page's edges | 0 |
+| `--pages N` | how many pages to fill; 1 is a single page with no fold | two for every ten photos |
+| `--top N` | the most layouts to print | 3 |
+| `--decimals N` | round the printed numbers to this many places | exact fractions |
+
+It exits with 1 if it finds no layout, 2 for a mistake in the list or the options, and 3 if its output
+was lost. An album of 100 photos takes under a second, and one of 1,000 a few seconds. A thousand
+photos on one page, or a thousand layouts of a whole album, can take minutes.
+
+## What's proved, and what's tested
+
+These are proved of every layout that the search returns:
+
+- Every photo appears once, in story order: on a page, each is left of or above all the later ones.
+- Every photo keeps its exact proportions, and neither of its sides is longer than its limit.
+- A page's photos form nested rows and columns whose edges line up, with exactly one gap at every
+  cut. No two overlap.
+- Every photo is on its own page, inside the margins and at least half a gap from the fold.
+- A layout whose smallest picture is a favorite is listed after every one whose smallest isn't.
+
+These are only tested:
+
+- That layouts are found, and that they're good ones, as large as they can be. A page of up to six
+  photos is tried in every nesting. With more, the search keeps only the promising ones, and may miss
+  the best.
+- The scores, reading the list and the options, and the printing and drawing. test/printed_rules.py
+  checks the rules above again on the printed numbers.
+
+## The code
+
+`search` shares the photos over the pages, and `nesting` proposes rows and columns for each, both
+judging by the floating-point `sketches`. `solver` and `geometry` then solve the chosen ones exactly,
+`layouts` ranks them, and `report` and `drawing` print them.
