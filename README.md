@@ -99,6 +99,7 @@ These are only tested:
 - That layouts are found, and that they're good ones, as large as they can be. A page of up to six
   photos is tried in every nesting. With more, the search keeps only the promising ones, and may miss
   the best.
+- Which edge of each page is at the fold.
 - The scores, reading the list and the options, and the printing and drawing. test/printed_rules.py
   checks the rules above again on the printed numbers.
 
