@@ -91,7 +91,8 @@ These are proved of every layout that the search returns:
 - Every photo keeps its exact proportions, and neither of its sides is longer than its limit.
 - A page's photos form nested rows and columns whose edges line up, with exactly one gap at every
   cut. No two overlap.
-- Every photo is on its own page, inside the margins and at least half a gap from the fold.
+- Every photo is on its own page, inside the margins and at least half a gap from the fold, which is at
+  the right edge of an odd page and the left edge of an even one.
 - A layout whose smallest picture is a favorite is listed after every one whose smallest isn't.
 
 These are only tested:
@@ -99,7 +100,6 @@ These are only tested:
 - That layouts are found, and that they're good ones, as large as they can be. A page of up to six
   photos is tried in every nesting. With more, the search keeps only the promising ones, and may miss
   the best.
-- Which edge of each page is at the fold.
 - The scores, reading the list and the options, and the printing and drawing. test/printed_rules.py
   checks the rules above again on the printed numbers.
 

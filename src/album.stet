@@ -10,6 +10,9 @@ pub type Side = single | left | right
 
 // Pages are counted from 0.
 pub fn Album.side(self, index: Size) -> Side {
+  claim (result is :single) == (@page_count == 1)
+  claim if @page_count > 1 { (result is :left) == ((index + 1) % 2 == 1) }
+
   if @page_count == 1 { :single } else if index % 2 == 0 { :left } else { :right }
 }
 

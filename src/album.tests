@@ -10,6 +10,11 @@ test "half a gap is kept clear at the fold, if there is one" {
   expect numbers(single.frame(single.side(0))) == [0, 0, 300, 200]
 }
 
+test "odd pages are left of the fold, to the end of the album" {
+  sides = List.filled_by(5, index => Album { ..spread, page_count: 5 }.side(index))
+  expect sides == [:left, :right, :left, :right, :left]
+}
+
 test "a wider margin takes the place of that half gap" {
   expect numbers(Album { ..spread, margin: 10 }.frame(each(Side.all))) == [10, 10, 280, 180]
 }

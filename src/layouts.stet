@@ -67,10 +67,27 @@ pub spec fn Layout.lays_out(self, story: [Photo], book: Album) -> Bool {
     and every index in 0..@pages.size { is_tidy(@pages[index], book, book.side(index)) }
 }
 
+// Says that when the album lies open at pages 1 and 2, or 3 and 4, and so on, every picture stops
+// at least half a gap short of the fold. It goes by the page's number, so as to check `Album.side`.
+pub spec fn Layout.keeps_off_fold(self, book: Album) -> Bool {
+  @pages.size == 1 or every number in 1..=@pages.size {
+    every picture in @pages[number - 1].pictures {
+      rect = picture.rect
+      to_fold = if number % 2 == 1 {
+        book.page.width.units * rect.scale() - rect.right()
+      } else {
+        rect.left()
+      }
+
+      2 * to_fold >= book.gap.units * rect.scale()
+    }
+  }
+}
+
 // Returns none if the gaps leave no room for one of the photos.
 pub fn Plan.solve(self, story: [Photo], book: Album) -> Layout? {
   require @pages.size == book.page_count, @pages.sum(page => page.count) == story.size
-  claim if result is some(layout) { layout.lays_out(story, book) }
+  claim if result is some(layout) { layout.lays_out(story, book) and layout.keeps_off_fold(book) }
 
   var pages = List<Page>(), start = 0
   for index, plan in @pages {

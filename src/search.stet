@@ -110,7 +110,7 @@ fn plan_of(whole: Frozen<Draft>) -> Plan {
 // Returns up to `wanted` layouts, the best first.
 pub fn best_layouts(story: [Photo], book: Album, wanted: Count) -> List<Layout> {
   require book.page_count <= story.size, book.has_room()
-  claim every layout in result { layout.lays_out(story, book) }
+  claim every layout in result { layout.lays_out(story, book) and layout.keeps_off_fold(book) }
   claim layouts.is_ranked(result) and result.size <= wanted
 
   var found = List<Layout>()

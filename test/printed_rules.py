@@ -8,6 +8,7 @@ from collections import namedtuple
 from fractions import Fraction
 
 Photo = namedtuple("Photo", "name shape is_favorite limit")
+Album = namedtuple("Album", "page_count width height gap")
 Rect = namedtuple("Rect", "left top right bottom")
 
 SHAPES = ["3:2", "3:2", "3:2", "2:3", "2:3", "1:1", "4:5", "16:9", "2.39:1", "6016:4016"]
@@ -45,7 +46,7 @@ def is_tiled(rects, gap):
     return len(rects) == 1
 
 
-def check_page(text, width, height, gap):
+def check_page(text, page_number, album):
     """Returns each photo's name, width and height."""
     title, _, *rows, margins = text.splitlines()
     pictures, rects = [], []
@@ -55,19 +56,24 @@ def check_page(text, width, height, gap):
         pictures.append((label.split()[1], w, h))
         rects.append(Rect(x, y, x + w, y + h))
 
-    assert is_tiled(rects, gap), text
+    assert is_tiled(rects, album.gap), text
     left, right, top, bottom = map(number, re.findall(r"\d[\d /]*", margins))
-    assert bounds_of(rects) == (left, top, width - right, height - bottom), text
-    assert "left of" not in title or 2 * right >= gap, text
-    assert "right of" not in title or 2 * left >= gap, text
+    assert bounds_of(rects) == (left, top, album.width - right, album.height - bottom), text
+
+    if album.page_count == 1:
+        assert title == "Page 1", text
+    elif page_number % 2 == 1:
+        assert title == f"Page {page_number}, left of the fold" and 2 * right >= album.gap, text
+    else:
+        assert title == f"Page {page_number}, right of the fold" and 2 * left >= album.gap, text
     return pictures
 
 
-def check_layout(text, story, page_count, width, height, gap):
+def check_layout(text, story, album):
     """Returns the key that the layout should be ranked by."""
     pages = re.findall(r"^Page .*?^Leftover[^\n]*", text, re.M | re.S)
-    assert len(pages) == page_count
-    pictures = [picture for page in pages for picture in check_page(page, width, height, gap)]
+    assert len(pages) == album.page_count
+    pictures = [picture for n, page in enumerate(pages, 1) for picture in check_page(page, n, album)]
     assert [name for name, _, _ in pictures] == [photo.name for photo in story]
 
     smallest = min(w * h for _, w, h in pictures)
@@ -87,7 +93,8 @@ def check(story, page_count, width, height, gap, top):
     listing = "".join(map(line_of, story))
     output = subprocess.check_output([os.environ["PROGRAM"], *options], input=listing, encoding="utf-8")
     layouts = output.split("=== Layout")[1:]
-    keys = [check_layout(text, story, page_count, width, height, Fraction(gap)) for text in layouts]
+    album = Album(page_count, width, height, Fraction(gap))
+    keys = [check_layout(text, story, album) for text in layouts]
     assert 1 <= len(keys) <= top and keys == sorted(keys)
     assert len({text.partition("\n")[2].strip() for text in layouts}) == len(layouts)
 
@@ -96,7 +103,7 @@ if __name__ == "__main__":
     rng = random.Random(2027)
     for _ in range(60):
         story = make_story(rng, rng.randint(1, 14))
-        page_count = rng.randint(1, min(len(story), 4))
+        page_count = rng.randint(1, min(len(story), 7))
         width, height = rng.choice([(300, 300), (350, 250), (210, 297)])
         check(story, page_count, width, height, rng.choice(["0", "3.175", "5", "15"]), top=25)
 
