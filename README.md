@@ -93,11 +93,13 @@ These are proved of every layout that the search returns:
   cut. No two overlap.
 - Every photo is on its own page, inside the margins and at least half a gap from the fold, which is at
   the right edge of an odd page and the left edge of an even one.
+- A page's photos are centered, and as large as their nesting can be: they reach from margin to margin
+  (or to that half gap) one way, or else one of them is at its limit.
 - A layout whose smallest picture is a favorite is listed after every one whose smallest isn't.
 
 These are only tested:
 
-- That layouts are found, and that they're good ones, as large as they can be. A page of up to six
+- That layouts are found, and that they're good ones. A page of up to six
   photos is tried in every nesting. With more, the search keeps only the promising ones, and may miss
   the best.
 - The scores, reading the list and the options, and the printing and drawing. test/printed_rules.py

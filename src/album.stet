@@ -31,10 +31,23 @@ pub spec fn Album.has_place_for(self, rect: Rect, side: Side) -> Bool {
     and (side != :right or 2 * rect.left() >= gap)
 }
 
+// Says that a rectangle is all of the place that there is: it reaches the margins, or the line half
+// a gap from the fold if that comes first.
+pub spec fn Album.is_used_up_by(self, rect: Rect, side: Side) -> Bool {
+  to_right_edge = @page.width.units * rect.scale() - rect.right()
+  to_bottom_edge = @page.height.units * rect.scale() - rect.bottom()
+  margin = @margin.units * rect.scale()
+  gap = @gap.units * rect.scale()
+  rect.top() == margin
+    and to_bottom_edge == margin
+    and (rect.left() == margin or (side == :right and 2 * rect.left() == gap))
+    and (to_right_edge == margin or (side == :left and 2 * to_right_edge == gap))
+}
+
 // Returns the part of a page that photos may use, which has the same size on every page. Leaving
 // half a gap at the fold keeps facing photos a whole gap apart.
 pub fn Album.frame(self, side: Side) -> Rect {
-  claim @has_place_for(result, side)
+  claim @has_place_for(result, side) and @is_used_up_by(result, side)
 
   // All of these are doubled, so that half a gap is a whole number.
   page = Extent.of(@page)

@@ -56,6 +56,11 @@ pub spec fn Extent.fits_in(self, other: Extent) -> Bool {
   @is_no_wider(other) and @is_no_taller(other)
 }
 
+// Says that this goes from side to side of the room, or from top to bottom.
+pub spec fn Extent.spans(self, room: Extent) -> Bool {
+  room.is_no_wider(self) or room.is_no_taller(self)
+}
+
 pub spec fn Extent.has_no_more_area(self, other: Extent) -> Bool {
   at_most(
     @width.value() * @height.value(),
@@ -147,7 +152,7 @@ pub fn Shape.smaller(self, a: Extent, b: Extent) -> Extent {
 
 pub fn Shape.largest_in(self, room: Extent) -> Extent {
   claim @allows(result) and result.fits_in(room)
-  claim room.is_no_wider(result) or room.is_no_taller(result)
+  claim result.spans(room)
 
   @smaller(@as_tall_as(room), @as_wide_as(room))
 }

@@ -1,5 +1,6 @@
 // Whole layouts with exact rectangles, and the order that they rank in.
 import ./album { Album }
+import ./geometry { Rect }
 import ./photos { Photo }
 import ./solver { Nest, Page, Picture }
 
@@ -43,9 +44,19 @@ pub spec fn is_tidy(page: Page, book: Album, side: album.Side) -> Bool {
     and every picture in page.pictures { book.has_place_for(picture.rect, side) }
 }
 
+// Says that a page's pictures are centered in the place that the margins and the fold leave, and
+// can't be enlarged without running out of it or past a limit.
+pub spec fn is_full_size(page: Page, book: Album, side: album.Side) -> Bool {
+  any frame: Rect {
+    book.has_place_for(frame, side)
+      and book.is_used_up_by(frame, side)
+      and page.makes_most_of(frame)
+  }
+}
+
 fn solve_page(nest: Nest, run: [Photo], book: Album, side: album.Side) -> Page? {
   claim if result is some(page) { page.pictures.map(picture => picture.photo) == run }
-  claim if result is some(page) { is_tidy(page, book, side) }
+  claim if result is some(page) { is_tidy(page, book, side) and is_full_size(page, book, side) }
 
   frame = book.frame(side)
   page = try solver.solve(nest, run, frame, book.gap)
@@ -60,11 +71,12 @@ pub spec fn photos_on(pages: [Page]) -> [Photo] {
   pages.flat_map(page => page.pictures.map(picture => picture.photo))
 }
 
-// Says that the album's pages show every photo once, in story order, and are all tidy.
+// Says that the album's pages show every photo once, in story order, and are tidy and full size.
 pub spec fn Layout.lays_out(self, story: [Photo], book: Album) -> Bool {
   photos_on(@pages) == story
     and @pages.size == book.page_count
     and every index in 0..@pages.size { is_tidy(@pages[index], book, book.side(index)) }
+    and every index in 0..@pages.size { is_full_size(@pages[index], book, book.side(index)) }
 }
 
 // Says that when the album lies open at pages 1 and 2, or 3 and 4, and so on, every picture stops

@@ -14,6 +14,13 @@ pub spec fn is_within_limit(photo: Photo, size: Extent) -> Bool {
     and size.height.value() <= limit.units * size.scale.value()
 }
 
+// Says that the photo's longer side is at least as long as its limit.
+pub spec fn reaches_limit(photo: Photo, size: Extent) -> Bool {
+  limit = photo.limit else return false
+  size.width.value() >= limit.units * size.scale.value()
+    or size.height.value() >= limit.units * size.scale.value()
+}
+
 // A photo in its place on a page.
 pub type Picture { pub readonly photo: Photo, pub readonly rect: Rect }
   claim @rect.size.is_positive()
@@ -43,20 +50,34 @@ pub spec fn are_tiled(pictures: [Picture], whole: Rect, gap: Spacing) -> Bool {
   }
 }
 
+// Says that pictures which together have this size can't be enlarged: they span the room, or one of
+// them has reached its limit.
+pub spec fn cannot_grow(pictures: [Picture], size: Extent, room: Extent) -> Bool {
+  size.spans(room) or any picture in pictures { reaches_limit(picture.photo, picture.rect.size) }
+}
+
 type Parts = photo(Photo) | pair(Direction, Block, Block)
 
 // A nest with its equation solved. At any size up to `largest`, its photos are within their limits.
-type Block { parts: Parts, gap: Spacing, shape: Shape, largest: Extent }
+// At that size one of them reaches its limit, or spans the room.
+type Block { parts: Parts, gap: Spacing, room: ProofOnly<Extent>, shape: Shape, largest: Extent }
   claim @shape.allows(@largest)
   claim if @parts is :photo(photo) {
     @shape.is_of(photo.proportions) and is_within_limit(photo, @largest)
   }
+  claim if @parts is :photo(photo) { reaches_limit(photo, @largest) or @largest.spans(@room) }
   claim if @parts is :pair(direction, first, second) {
     first.gap == @gap
       and second.gap == @gap
       and @shape.joins(first.shape, second.shape, direction, @gap)
       and is_no_thicker(@largest, first.largest, direction)
       and is_no_thicker(@largest, second.largest, direction)
+  }
+  claim if @parts is :pair(direction, first, second) {
+    first.room == @room
+      and second.room == @room
+      and (is_no_thicker(first.largest, @largest, direction)
+        or is_no_thicker(second.largest, @largest, direction))
   }
 
 // Compares the side that the parts of a row or a column have in common.
@@ -75,7 +96,7 @@ spec fn Block.photos(self) -> [Photo] {
 }
 
 fn Block.of_photo(photo: Photo, room: Extent, gap: Spacing) -> Block {
-  claim result.photos() == [photo] and result.gap == gap
+  claim result.photos() == [photo] and result.gap == gap and result.room == room
 
   shape = Shape.of(photo.proportions)
   largest = match photo.limit {
@@ -83,13 +104,13 @@ fn Block.of_photo(photo: Photo, room: Extent, gap: Spacing) -> Block {
     none => shape.largest_in(room)
   }
 
-  Block { parts: :photo(photo), gap, shape, largest }
+  Block { parts: :photo(photo), gap, room: proof_only(room), shape, largest }
 }
 
 fn Block.of_pair(direction: Direction, take first: Block, take second: Block) -> Block {
-  proved require first.gap == second.gap
+  proved require first.gap == second.gap and first.room == second.room
   claim result.photos() == (old first).photos() + (old second).photos()
-  claim result.gap == old first.gap
+  claim result.gap == old first.gap and result.room == old first.room
 
   shape = direction.join(first.shape, second.shape, first.gap)
   (by_first, by_second) = match direction {
@@ -100,11 +121,11 @@ fn Block.of_pair(direction: Direction, take first: Block, take second: Block) ->
   largest = shape.smaller(by_first, by_second)
   proof geometry.fitting_chains(largest, by_first, first.largest)
   proof geometry.fitting_chains(largest, by_second, second.largest)
-  Block { gap: first.gap, parts: :pair(direction, first, second), shape, largest }
+  Block { gap: first.gap, room: first.room, parts: :pair(direction, first, second), shape, largest }
 }
 
 fn Block.new(nest: Nest, run: [Photo], room: Extent, gap: Spacing) -> Block {
-  claim result.photos() == run and result.gap == gap
+  claim result.photos() == run and result.gap == gap and result.room == room
 
   match nest {
     :photo => {
@@ -130,6 +151,9 @@ fn Block.place(self, rect: Rect) -> List<Picture>? {
 
   claim if result is some(pictures) { rect.size.is_positive() and are_apart(pictures, @gap) }
   claim if result is some(pictures) { are_tiled(pictures, rect, @gap) }
+  claim if result is some(pictures) and @largest.fits_in(rect.size) {
+    cannot_grow(pictures, rect.size, @room)
+  }
 
   proof geometry.sides_grow_together(@shape, rect.size, @largest)
   match @parts {
@@ -139,6 +163,8 @@ fn Block.place(self, rect: Rect) -> List<Picture>? {
       // Solving its own equation is what keeps a photo from being cropped.
       proof geometry.shape_keeps_proportions(@shape, photo.proportions, rect.size)
       proof smaller_is_within_limit(photo, rect.size, @largest)
+      proof larger_reaches_limit(photo, rect.size, @largest)
+      proof geometry.fitting_chains(@room, @largest, rect.size)
       [Picture { photo, rect }]
     }
     :pair(direction, first, second) => {
@@ -151,6 +177,10 @@ fn Block.place(self, rect: Rect) -> List<Picture>? {
       proof geometry.parts_stay_inside(rect, a, b, direction, @gap)
       proof pictures_combine(rect, a, b, in_a, in_b, @gap)
       proof tilings_combine(rect, a, b, direction, in_a, in_b, @gap)
+      proof part_is_at_its_largest(first, a, rect, @largest, direction)
+      proof part_is_at_its_largest(second, b, rect, @largest, direction)
+      proof part_stops_whole(in_a, a, rect, @room)
+      proof part_stops_whole(in_b, b, rect, @room)
       in_a + in_b
     }
   }
@@ -158,6 +188,11 @@ fn Block.place(self, rect: Rect) -> List<Picture>? {
 
 // The pictures of one page, and the rectangle that they fill together with their gaps.
 pub data Page { bounds: Rect, pictures: List<Picture> }
+
+// Says that the pictures are in the middle of the frame, and as large as it and their limits allow.
+pub spec fn Page.makes_most_of(self, frame: Rect) -> Bool {
+  frame.shares_center(@bounds) and cannot_grow(@pictures, @bounds.size, frame.size)
+}
 
 // Makes the photos as large as the frame and their limits allow, in the middle of the frame.
 // Returns none if the gaps leave no room for one of them.
@@ -169,6 +204,7 @@ pub fn solve(nest: Nest, run: [Photo], frame: Rect, gap: Spacing) -> Page? {
 
   claim if result is some(page) { are_apart(page.pictures, gap) }
   claim if result is some(page) { are_tiled(page.pictures, page.bounds, gap) }
+  claim if result is some(page) { page.makes_most_of(frame) }
 
   block = Block(nest, run, frame.size, gap)
   filling = block.shape.largest_in(frame.size)
@@ -177,6 +213,7 @@ pub fn solve(nest: Nest, run: [Photo], frame: Rect, gap: Spacing) -> Page? {
   proof geometry.same_size_is_allowed(block.shape, size, bounds.size)
   proof geometry.fitting_chains(size, filling, frame.size)
   proof geometry.fitting_chains(bounds.size, size, block.largest)
+  proof geometry.fitting_chains(frame.size, size, bounds.size)
   pictures = try block.place(bounds)
   Page { bounds, pictures }
 }

@@ -8,7 +8,7 @@ from collections import namedtuple
 from fractions import Fraction
 
 Photo = namedtuple("Photo", "name shape is_favorite limit")
-Album = namedtuple("Album", "page_count width height gap")
+Album = namedtuple("Album", "page_count width height gap margin")
 Rect = namedtuple("Rect", "left top right bottom")
 
 SHAPES = ["3:2", "3:2", "3:2", "2:3", "2:3", "1:1", "4:5", "16:9", "2.39:1", "6016:4016"]
@@ -47,7 +47,7 @@ def is_tiled(rects, gap):
 
 
 def check_page(text, page_number, album):
-    """Returns each photo's name, width and height."""
+    """Returns each photo's name, width and height, and whether together they span the page."""
     title, _, *rows, margins = text.splitlines()
     pictures, rects = [], []
     for row in rows:
@@ -60,20 +60,32 @@ def check_page(text, page_number, album):
     left, right, top, bottom = map(number, re.findall(r"\d[\d /]*", margins))
     assert bounds_of(rects) == (left, top, album.width - right, album.height - bottom), text
 
+    least_left = least_right = album.margin
     if album.page_count == 1:
         assert title == "Page 1", text
     elif page_number % 2 == 1:
-        assert title == f"Page {page_number}, left of the fold" and 2 * right >= album.gap, text
+        assert title == f"Page {page_number}, left of the fold", text
+        least_right = max(album.margin, album.gap / 2)
     else:
-        assert title == f"Page {page_number}, right of the fold" and 2 * left >= album.gap, text
-    return pictures
+        assert title == f"Page {page_number}, right of the fold", text
+        least_left = max(album.margin, album.gap / 2)
+
+    # What's left over is shared evenly.
+    assert left - least_left == right - least_right >= 0 and top == bottom >= album.margin, text
+    return pictures, left == least_left or top == album.margin
 
 
 def check_layout(text, story, album):
     """Returns the key that the layout should be ranked by."""
     pages = re.findall(r"^Page .*?^Leftover[^\n]*", text, re.M | re.S)
     assert len(pages) == album.page_count
-    pictures = [picture for n, page in enumerate(pages, 1) for picture in check_page(page, n, album)]
+    limits = {photo.name: photo.limit for photo in story}
+    pictures = []
+    for page_number, page in enumerate(pages, 1):
+        on_page, spans_page = check_page(page, page_number, album)
+        assert spans_page or any(max(w, h) == limits[name] for name, w, h in on_page), page
+        pictures += on_page
+
     assert [name for name, _, _ in pictures] == [photo.name for photo in story]
 
     smallest = min(w * h for _, w, h in pictures)
@@ -88,12 +100,12 @@ def check_layout(text, story, album):
     return is_slighted, -float(re.search(r"score ([\d.]+)", text)[1])
 
 
-def check(story, page_count, width, height, gap, top):
-    options = f"--page {width}x{height} --gap {gap} --pages {page_count} --top {top}".split()
+def check(story, page_count, width, height, gap, margin, top):
+    options = f"--page {width}x{height} --gap {gap} --margin {margin} --pages {page_count} --top {top}".split()
     listing = "".join(map(line_of, story))
     output = subprocess.check_output([os.environ["PROGRAM"], *options], input=listing, encoding="utf-8")
     layouts = output.split("=== Layout")[1:]
-    album = Album(page_count, width, height, Fraction(gap))
+    album = Album(page_count, width, height, Fraction(gap), Fraction(margin))
     keys = [check_layout(text, story, album) for text in layouts]
     assert 1 <= len(keys) <= top and keys == sorted(keys)
     assert len({text.partition("\n")[2].strip() for text in layouts}) == len(layouts)
@@ -105,8 +117,9 @@ if __name__ == "__main__":
         story = make_story(rng, rng.randint(1, 14))
         page_count = rng.randint(1, min(len(story), 7))
         width, height = rng.choice([(300, 300), (350, 250), (210, 297)])
-        check(story, page_count, width, height, rng.choice(["0", "3.175", "5", "15"]), top=25)
+        gap, margin = rng.choice(["0", "3.175", "5", "15"]), rng.choice(["0", "0", "2.5", "12.7"])
+        check(story, page_count, width, height, gap, margin, top=25)
 
     # A very long album, and a very crowded page.
-    check(make_story(rng, 1000), 200, 300, 300, "4", top=3)
-    check(make_story(rng, 100), 1, 600, 400, "2", top=3)
+    check(make_story(rng, 1000), 200, 300, 300, "4", "0", top=3)
+    check(make_story(rng, 100), 1, 600, 400, "2", "0", top=3)

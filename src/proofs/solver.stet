@@ -52,3 +52,54 @@ proof fn tilings_combine(
 
   prove (in_a + in_b)[..in_a.size] == in_a and (in_a + in_b)[in_a.size..] == in_b
 }
+
+proof fn larger_reaches_limit(photo: Photo, size: Extent, largest: Extent) {
+  claim if largest.fits_in(size) and reaches_limit(photo, largest) { reaches_limit(photo, size) }
+
+  if photo.limit is some(limit) {
+    (scale, largest_scale) = (size.scale.value(), largest.scale.value())
+    geometry.at_most_chains(
+      limit.units,
+      1,
+      largest.width.value(),
+      largest_scale,
+      size.width.value(),
+      scale,
+    )
+    geometry.at_most_chains(
+      limit.units,
+      1,
+      largest.height.value(),
+      largest_scale,
+      size.height.value(),
+      scale,
+    )
+  }
+}
+
+// When a row or a column is at its largest, so is the part that holds it back.
+proof fn part_is_at_its_largest(
+  block: Block,
+  place: Rect,
+  whole: Rect,
+  largest: Extent,
+  direction: Direction,
+) {
+  require block.shape.allows(place.size), is_no_thicker(whole.size, place.size, direction)
+  claim if largest.fits_in(whole.size) and is_no_thicker(block.largest, largest, direction) {
+    block.largest.fits_in(place.size)
+  }
+
+  geometry.fitting_chains(block.largest, largest, whole.size)
+  geometry.fitting_chains(block.largest, whole.size, place.size)
+  geometry.sides_grow_together(block.shape, block.largest, place.size)
+}
+
+proof fn part_stops_whole(pictures: [Picture], place: Rect, whole: Rect, room: Extent) {
+  require whole.holds(place)
+  claim if cannot_grow(pictures, place.size, room) { cannot_grow(pictures, whole.size, room) }
+
+  prove place.size.fits_in(whole.size)
+
+  geometry.fitting_chains(room, place.size, whole.size)
+}
