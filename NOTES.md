@@ -24,3 +24,5 @@
   and its weight in the mean, is 2.5 times another photo's. A page counts as 0.7 times as full if
   its smallest picture is a favorite, unless it has only favorites.
 - Every page gets a photo, and a page break is within three photos of where an even share puts it.
+- If the search finds nothing, each page gets an even share in a single row, or else a single
+  column, with a score of 0. That only fits where it was missed for a photo being a mere speck.

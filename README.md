@@ -97,9 +97,12 @@ These are proved of every layout that the search returns:
   (or to that half gap) one way, or else one of them is at its limit.
 - A layout whose smallest picture is a favorite is listed after every one whose smallest isn't.
 
+It's also proved that there is a layout whenever an even share of the photos could go in a single row
+or column, which is when the gaps between them are shorter in all than the room on a page.
+
 These are only tested:
 
-- That layouts are found, and that they're good ones. A page of up to six
+- That layouts are found where no single row or column fits, and that they're good ones. A page of up to six
   photos is tried in every nesting. With more, the search keeps only the promising ones, and may miss
   the best.
 - The scores, reading the list and the options, and the printing and drawing. test/printed_rules.py

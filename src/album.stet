@@ -1,6 +1,6 @@
 // The album's pages, and the part of each that photos may use.
 import big { Integer }
-import ./geometry { Extent, Rect, at_most_chains }
+import ./geometry { Direction, Extent, Rect, at_most_chains }
 import ./measure { Count, Sides, Spacing }
 
 pub data Album { page: Sides, page_count: Count, gap: Spacing, margin: Spacing = 0 }
@@ -44,6 +44,17 @@ pub spec fn Album.is_used_up_by(self, rect: Rect, side: Side) -> Bool {
     and (to_right_edge == margin or (side == :left and 2 * to_right_edge == gap))
 }
 
+// Says that one row or column of so many photos fits on any page, if the photos are small enough.
+pub spec fn Album.fits_strip(self, direction: Direction, count: Int) -> Bool {
+  // These are doubled, so that half a gap is a whole number.
+  margin = 2 * @margin.units
+  at_fold = if @page_count == 1 { margin } else { max(margin, @gap.units) }
+  width = 2 * @page.width.units - margin - at_fold
+  height = 2 * @page.height.units - 2 * margin
+  gaps = 2 * (count - 1) * @gap.units
+  width > 0 and height > 0 and gaps < if direction is :row { width } else { height }
+}
+
 // Returns the part of a page that photos may use, which has the same size on every page. Leaving
 // half a gap at the fold keeps facing photos a whole gap apart.
 pub fn Album.frame(self, side: Side) -> Rect {
@@ -61,7 +72,11 @@ pub fn Album.frame(self, side: Side) -> Rect {
   Rect { x: left, y: margin, size: Extent(width, height, 2) }
 }
 
-pub fn Album.has_room(self) -> Bool { @frame(@side(0)).size.has_area() }
+pub fn Album.has_room(self) -> Bool {
+  claim result == @fits_strip(:row, 1)
+
+  @frame(@side(0)).size.has_area()
+}
 
 pub proof fn contents_have_place(album: Album, side: Side, frame: Rect, inner: Rect) {
   require album.has_place_for(frame, side), frame.holds(inner)

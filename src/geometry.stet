@@ -44,6 +44,14 @@ pub fn Extent.has_area(self) -> Bool {
   @width.sign() > 0 and @height.sign() > 0
 }
 
+// Says that a row of this size has some height, or that a column has some width.
+pub spec fn Extent.has_thickness(self, direction: Direction) -> Bool {
+  match direction {
+    :row => @height.value() > 0
+    :column => @width.value() > 0
+  }
+}
+
 pub spec fn Extent.is_no_wider(self, other: Extent) -> Bool {
   at_most(@width.value(), @scale.value(), other.width.value(), other.scale.value())
 }
@@ -59,6 +67,16 @@ pub spec fn Extent.fits_in(self, other: Extent) -> Bool {
 // Says that this goes from side to side of the room, or from top to bottom.
 pub spec fn Extent.spans(self, room: Extent) -> Bool {
   room.is_no_wider(self) or room.is_no_taller(self)
+}
+
+// Says that the gaps of one row or column of so many photos would leave some room for the photos.
+pub spec fn Extent.fits_strip(self, direction: Direction, count: Int, gap: Spacing) -> Bool {
+  length = match direction {
+    :row => @width.value()
+    :column => @height.value()
+  }
+
+  @is_positive() and (count - 1) * gap.units * @scale.value() < length
 }
 
 pub spec fn Extent.has_no_more_area(self, other: Extent) -> Bool {
@@ -180,6 +198,14 @@ pub spec fn Shape.joins(self, a: Shape, b: Shape, direction: Direction, gap: Spa
       and @per_width.value() == a_height * b_width + b_height * a_width
       and @offset.value()
         == a_offset * b_height + b_offset * a_height - gap.units * a_height * b_height
+  }
+}
+
+// Says that this is the shape of one row or column of photos, whose gaps add up to `gaps`.
+pub spec fn Shape.is_strip(self, direction: Direction, gaps: Int) -> Bool {
+  match direction {
+    :row => @offset.value() == gaps * @per_width.value()
+    :column => @offset.value() == -gaps * @per_height.value()
   }
 }
 

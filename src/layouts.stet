@@ -1,6 +1,6 @@
 // Whole layouts with exact rectangles, and the order that they rank in.
 import ./album { Album }
-import ./geometry { Rect }
+import ./geometry { Direction, Rect }
 import ./photos { Photo }
 import ./solver { Nest, Page, Picture }
 
@@ -11,6 +11,28 @@ pub const perfect_score = 1_000_000_000_000
 
 // What the search proposes. A higher score is better.
 pub data Plan { pages: List<PagePlan>, score: Size }
+
+// Shares the photos out evenly, in a single row or column on each page. It isn't given a score.
+pub fn Plan.of_strips(direction: Direction, photo_count: Size, book: Album) -> Plan {
+  require book.page_count <= photo_count
+  claim if book.fits_strip(direction, photo_count.ceil_div(book.page_count)) {
+    result.has_strips_that_fit(direction, book)
+  }
+
+  (share, extra) = (photo_count / book.page_count, photo_count % book.page_count)
+  pages = List.filled_by(book.page_count, index => {
+    count = if index < extra { share + 1 } else { share }
+    PagePlan { count, nest: Nest.strip(direction, count) }
+  })
+
+  Plan { pages, score: 0 }
+}
+
+pub spec fn Plan.has_strips_that_fit(self, direction: Direction, book: Album) -> Bool {
+  every page in @pages {
+    page.nest.is_strip(direction) and book.fits_strip(direction, page.count)
+  }
+}
 
 pub type Layout {
   pub readonly pages: List<Page>,
@@ -57,6 +79,13 @@ pub spec fn is_full_size(page: Page, book: Album, side: album.Side) -> Bool {
 fn solve_page(nest: Nest, run: [Photo], book: Album, side: album.Side) -> Page? {
   claim if result is some(page) { page.pictures.map(picture => picture.photo) == run }
   claim if result is some(page) { is_tidy(page, book, side) and is_full_size(page, book, side) }
+  claim every direction: Direction {
+    if nest.is_strip(direction)
+        and book.fits_strip(direction, run.size)
+        and (side is :single) == (book.page_count == 1) {
+      result is not none
+    }
+  }
 
   frame = book.frame(side)
   page = try solver.solve(nest, run, frame, book.gap)
@@ -100,6 +129,9 @@ pub spec fn Layout.keeps_off_fold(self, book: Album) -> Bool {
 pub fn Plan.solve(self, story: [Photo], book: Album) -> Layout? {
   require @pages.size == book.page_count, @pages.sum(page => page.count) == story.size
   claim if result is some(layout) { layout.lays_out(story, book) and layout.keeps_off_fold(book) }
+  claim every direction: Direction {
+    if @has_strips_that_fit(direction, book) { result is not none }
+  }
 
   var pages = List<Page>(), start = 0
   for index, plan in @pages {

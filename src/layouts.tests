@@ -38,3 +38,8 @@ test "no score makes up for a favorite being the smallest" {
   rank(edit layouts)
   expect layouts.map(layout => layout.score) == [2, 1, 99, 98]
 }
+
+test "strips share the photos out evenly" {
+  plan = Plan.of_strips(each(Direction.all), 11, Album { ..spread, page_count: 4 })
+  expect plan.pages.map(page => page.count) == [3, 3, 3, 2]
+}

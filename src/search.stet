@@ -1,6 +1,7 @@
 // Shares the story out over the pages, and finds the best layouts of the whole album.
 import parallel
 import ./album { Album }
+import ./geometry { Direction }
 import ./layouts { Layout, PagePlan, Plan }
 import ./nesting { Nester, Run }
 import ./measure { Count }
@@ -112,14 +113,26 @@ pub fn best_layouts(story: [Photo], book: Album, wanted: Count) -> List<Layout> 
   require book.page_count <= story.size, book.has_room()
   claim every layout in result { layout.lays_out(story, book) and layout.keeps_off_fold(book) }
   claim layouts.is_ranked(result) and result.size <= wanted
+  claim every direction: Direction {
+    if book.fits_strip(direction, story.size.ceil_div(book.page_count)) { not result.is_empty() }
+  }
 
   var found = List<Layout>()
   for plan in best_plans(story, book, wanted) {
     if plan.solve(story, book) is some(layout) { found.push(layout) }
   }
 
+  if found.is_empty() and last_resort(story, book) is some(layout) { found.push(layout) }
+
   layouts.rank(edit found)
   found
+}
+
+// Rounding can hide every layout from the search, if a photo has to be a speck beside the gaps.
+fn last_resort(story: [Photo], book: Album) -> Layout? {
+  rows = Plan.of_strips(:row, story.size, book)
+  columns = Plan.of_strips(:column, story.size, book)
+  rows.solve(story, book) else columns.solve(story, book)
 }
 
 fn best_plans(story: [Photo], book: Album, wanted: Count) -> List<Plan> {

@@ -1,7 +1,6 @@
 import ./helpers { Sample, every_nest, story_of }
 import ./measure { Number, Sides }
 import ./solver { Page }
-import ./geometry
 
 type Few = List<Sample> where 1 <= it.size <= 5
 type Many = List<Sample> where 1 <= it.size <= 24
@@ -111,8 +110,8 @@ test "edges line up, with exactly a gap between neighbors" (samples: Many, pages
   found = best_layouts(story, book, 2)
   expect found.all(layout => layout.pages.all(page => has_even_gaps(page, book.gap)))
 
-  // If the gaps of a single row fit, then there is a layout.
-  if story.size * gap < 300 { expect not found.is_empty() }
+  // If the gaps of a single row fit, then the search finds a layout without its last resort.
+  if story.size * gap < 300 { expect found.any(layout => layout.score > 0) }
 }
 
 test "a worse page is chosen if it keeps a favorite on another from being the smallest" {
@@ -124,4 +123,10 @@ test "a worse page is chosen if it keeps a favorite on another from being the sm
 test "nothing is found if the gap is wider than the page" {
   story = photos.read_list("3:2\n3:2")
   expect best_layouts(story, Album { ..album_of(story, 1, 0), gap: 300 }, 3).is_empty()
+}
+
+test "a column is found even if its photos are too small for floats to tell from the gaps" {
+  story = photos.read_list("3:2 max=0.000001\n3:2")
+  book = Album { page: Sides { width: 3000, height: 9000 }, page_count: 1, gap: 5000 }
+  expect best_layouts(story, book, 3).size == 1
 }

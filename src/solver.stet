@@ -1,12 +1,26 @@
 // Works out the exact rectangles of one page, once it's known how its photos are nested.
 import ./geometry { Direction, Extent, Rect, Shape }
-import ./measure { Sides, Spacing }
+import ./measure { Count, Sides, Spacing }
 import ./photos { Photo }
 
 part proofs/solver
 
 // How a run of photos is nested. A row of three is a photo beside a row of two.
 pub type Nest = photo | pair(direction: Direction, first_count: Size, first: Nest, second: Nest)
+
+// A strip is a single row, or a single column.
+pub spec fn Nest.is_strip(self, direction: Direction) -> Bool {
+  :pair(own, _, first, second) = self else return true
+  own == direction and first.is_strip(direction) and second.is_strip(direction)
+}
+
+pub fn Nest.strip(direction: Direction, count: Count) -> Nest {
+  claim result.is_strip(direction)
+
+  if count == 1 { return :photo }
+  half = count / 2
+  :pair(direction, half, Nest.strip(direction, half), Nest.strip(direction, count - half))
+}
 
 pub spec fn is_within_limit(photo: Photo, size: Extent) -> Bool {
   limit = photo.limit else return true
@@ -95,8 +109,14 @@ spec fn Block.photos(self) -> [Photo] {
   }
 }
 
+spec fn Block.is_strip(self, direction: Direction) -> Bool {
+  :pair(own, first, second) = @parts else return true
+  own == direction and first.is_strip(direction) and second.is_strip(direction)
+}
+
 fn Block.of_photo(photo: Photo, room: Extent, gap: Spacing) -> Block {
   claim result.photos() == [photo] and result.gap == gap and result.room == room
+  claim result.parts is :photo(_)
 
   shape = Shape.of(photo.proportions)
   largest = match photo.limit {
@@ -111,6 +131,7 @@ fn Block.of_pair(direction: Direction, take first: Block, take second: Block) ->
   proved require first.gap == second.gap and first.room == second.room
   claim result.photos() == (old first).photos() + (old second).photos()
   claim result.gap == old first.gap and result.room == old first.room
+  claim result.parts == :pair(direction, old first, old second)
 
   shape = direction.join(first.shape, second.shape, first.gap)
   (by_first, by_second) = match direction {
@@ -126,6 +147,7 @@ fn Block.of_pair(direction: Direction, take first: Block, take second: Block) ->
 
 fn Block.new(nest: Nest, run: [Photo], room: Extent, gap: Spacing) -> Block {
   claim result.photos() == run and result.gap == gap and result.room == room
+  claim every direction: Direction { result.is_strip(direction) == nest.is_strip(direction) }
 
   match nest {
     :photo => {
@@ -153,6 +175,10 @@ fn Block.place(self, rect: Rect) -> List<Picture>? {
   claim if result is some(pictures) { are_tiled(pictures, rect, @gap) }
   claim if result is some(pictures) and @largest.fits_in(rect.size) {
     cannot_grow(pictures, rect.size, @room)
+  }
+
+  claim every direction: Direction {
+    if @is_strip(direction) and rect.size.has_thickness(direction) { result is not none }
   }
 
   proof geometry.sides_grow_together(@shape, rect.size, @largest)
@@ -205,6 +231,11 @@ pub fn solve(nest: Nest, run: [Photo], frame: Rect, gap: Spacing) -> Page? {
   claim if result is some(page) { are_apart(page.pictures, gap) }
   claim if result is some(page) { are_tiled(page.pictures, page.bounds, gap) }
   claim if result is some(page) { page.makes_most_of(frame) }
+  claim every direction: Direction {
+    if nest.is_strip(direction) and frame.size.fits_strip(direction, run.size, gap) {
+      result is not none
+    }
+  }
 
   block = Block(nest, run, frame.size, gap)
   filling = block.shape.largest_in(frame.size)
@@ -214,6 +245,17 @@ pub fn solve(nest: Nest, run: [Photo], frame: Rect, gap: Spacing) -> Page? {
   proof geometry.fitting_chains(size, filling, frame.size)
   proof geometry.fitting_chains(bounds.size, size, block.largest)
   proof geometry.fitting_chains(frame.size, size, bounds.size)
+  prove every direction: Direction {
+    if block.is_strip(direction) and frame.size.fits_strip(direction, run.size, gap) {
+      bounds.size.has_thickness(direction)
+    }
+  } by {
+    strip_adds_up(block, direction)
+    geometry.spanning_strip_has_thickness(
+      block.shape, filling, frame.size, direction, run.size, gap,
+    )
+  }
+
   pictures = try block.place(bounds)
   Page { bounds, pictures }
 }

@@ -125,3 +125,58 @@ pub proof fn contents_keep_order(a: Rect, b: Rect, in_a: Rect, in_b: Rect, gap: 
     in_b.scale(),
   )
 }
+
+pub proof fn strips_join(
+  joined: Shape,
+  a: Shape,
+  b: Shape,
+  a_gaps: Int,
+  b_gaps: Int,
+  direction: Direction,
+  gap: Spacing,
+) {
+  require joined.joins(a, b, direction, gap)
+  require a.is_strip(direction, a_gaps), b.is_strip(direction, b_gaps)
+  claim joined.is_strip(direction, a_gaps + b_gaps + gap.units)
+}
+
+// A strip that spans the room is longer than its gaps, and the rest of its length is photos.
+pub proof fn spanning_strip_has_thickness(
+  shape: Shape,
+  size: Extent,
+  room: Extent,
+  direction: Direction,
+  count: Int,
+  gap: Spacing,
+) {
+  require shape.is_strip(direction, (count - 1) * gap.units), shape.allows(size)
+  require room.fits_strip(direction, count, gap), size.spans(room)
+  claim size.has_thickness(direction)
+
+  (width, height, scale) = (size.width.value(), size.height.value(), size.scale.value())
+  (per_width, per_height) = (shape.per_width.value(), shape.per_height.value())
+  gaps = (count - 1) * gap.units
+  thickness_carries_over(room, size, direction)
+  match direction {
+    :row => {
+      exceeds_too(gaps, room.width.value(), room.scale.value(), width, scale)
+      signs_agree(per_width, gaps * scale - width, per_height, -height)
+    }
+    :column => {
+      exceeds_too(gaps, room.height.value(), room.scale.value(), height, scale)
+      signs_agree(per_height, gaps * scale - height, per_width, -width)
+    }
+  }
+}
+
+proof fn exceeds_too(bound: Int, a: Int, a_scale: Int, b: Int, b_scale: Int) {
+  require a_scale > 0, b_scale > 0, bound * a_scale < a
+  claim if at_most(a, a_scale, b, b_scale) { bound * b_scale < b }
+}
+
+proof fn thickness_carries_over(a: Extent, b: Extent, direction: Direction) {
+  claim if a.has_thickness(direction)
+      and (if direction is :row { a.is_no_taller(b) } else { a.is_no_wider(b) }) {
+    b.has_thickness(direction)
+  }
+}

@@ -103,3 +103,18 @@ proof fn part_stops_whole(pictures: [Picture], place: Rect, whole: Rect, room: E
 
   geometry.fitting_chains(room, place.size, whole.size)
 }
+
+// A strip has a gap between each two photos, and no limit can squeeze it to nothing.
+proof fn strip_adds_up(block: Block, direction: Direction) {
+  require block.is_strip(direction), block.room.is_positive()
+  claim block.shape.is_strip(direction, (block.photos().size - 1) * block.gap.units)
+  claim block.largest.has_thickness(direction)
+
+  if block.parts is :pair(_, a, b) {
+    strip_adds_up(a, direction)
+    strip_adds_up(b, direction)
+    gap = block.gap
+    (a_gaps, b_gaps) = ((a.photos().size - 1) * gap.units, (b.photos().size - 1) * gap.units)
+    geometry.strips_join(block.shape, a.shape, b.shape, a_gaps, b_gaps, direction, gap)
+  }
+}
