@@ -97,6 +97,10 @@ These are proved of every layout that the search returns:
   (or to that half gap) one way, or else one of them is at its limit.
 - A layout whose smallest picture is a favorite is listed after every one whose smallest isn't.
 
+It's proved that joining pages into albums, and cutting those down to `--top`, can't lose the favorites'
+cause: if any choice among the pages that were proposed spares them, so does the first album that's
+kept. That goes by the search's floating-point areas.
+
 It's also proved that there is a layout whenever an even share of the photos could go in a single row
 or column, which is when the gaps between them are shorter in all than the room on a page.
 

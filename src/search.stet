@@ -1,43 +1,16 @@
 // Shares the story out over the pages, and finds the best layouts of the whole album.
 import parallel
 import ./album { Album }
+import ./drafts { Contenders, Draft }
 import ./geometry { Direction }
 import ./layouts { Layout, PagePlan, Plan }
 import ./nesting { Nester, Run }
 import ./measure { Count }
 import ./photos { Photo }
-import ./sketches { Canvas, Rating, Sketch }
+import ./sketches { Canvas }
 
 // How many photos a page break may move from where an even share would put it.
 const break_leeway = 3
-
-// One or more pages in a row. `outdone_by` counts the drafts of the same photos and pages that are
-// at least as good both in score and in safety.
-data Draft {
-  rating: Rating,
-  last: Frozen<Sketch>,
-  earlier: Earlier = :nothing,
-  outdone_by: Size = 0,
-}
-
-type Earlier = nothing | pages(Frozen<Draft>)
-type Drafts = List<Frozen<Draft>>
-
-// Drops the drafts that can't be part of one of the `wanted` best layouts. A low score isn't enough
-// for that, since a draft's small photo may be what keeps a favorite from being the smallest.
-fn contenders(take drafts: List<Draft>, wanted: Count) -> Drafts {
-  drafts.sort_by(draft => -draft.rating.score)
-  var kept: Drafts = [], safeties = List<F64>()
-  for draft in take drafts {
-    safety = draft.rating.smallest.safety()
-    outdone_by = safeties.partition_point(other => other >= safety)
-    if outdone_by >= wanted { continue }
-    safeties.insert(outdone_by, safety)
-    kept.push(Frozen.of(Draft { ..draft, outdone_by }))
-  }
-
-  kept
-}
 
 // Returns how many photos may come before a page, so that every page has at least one.
 fn starts(page: Int, page_count: Int, photo_count: Size) -> List<Size> {
@@ -56,41 +29,18 @@ fn page_options(
   book: Album,
   canvas: Canvas,
   wanted: Count,
-) -> List<(Run, Drafts)> {
-  var nester = Nester(story, canvas), options = List<(Run, Drafts)>()
+) -> List<(Run, Contenders)> {
+  var nester = Nester(story, canvas), options = List<(Run, Contenders)>()
   for start in starts(page, book.page_count, story.size) {
     for end in starts(page + 1, book.page_count, story.size) {
       if end <= start { continue }
       run = Run { start, end }
-      drafts = nester.pages(run, wanted).map(last => Draft { rating: canvas.rate(last), last })
-      options.push((run, contenders(drafts, wanted)))
+      pages = nester.pages(run, wanted).map(sketch => Draft.of_page(sketch, canvas))
+      options.push((run, Contenders(pages, wanted)))
     }
   }
 
   options
-}
-
-// Both maps hold drafts by how many photos they've placed.
-fn add_page(
-  so_far: Map<Size, Drafts>,
-  options: [(Run, Drafts)],
-  wanted: Count,
-) -> Map<Size, Drafts> {
-  var longer = Map<Size, List<Draft>>()
-  for (run, pages) in options {
-    beginnings = so_far.get(run.start) else continue
-    edit drafts = longer.get_or_insert(run.end, [])
-    for beginning in beginnings {
-      for page in pages {
-        // A pair is outdone by every other pair of parts that are each as good as its own.
-        if (beginning.outdone_by + 1) * (page.outdone_by + 1) > wanted { continue }
-        rating = beginning.rating.plus(page.rating)
-        drafts.push(Draft { rating, last: page.last, earlier: :pages(beginning) })
-      }
-    }
-  }
-
-  Map.of_pairs(longer.map((end, drafts) => (end, contenders(drafts, wanted))))
 }
 
 fn plan_of(whole: Frozen<Draft>) -> Plan {
@@ -101,7 +51,7 @@ fn plan_of(whole: Frozen<Draft>) -> Plan {
     draft = earlier
   }
 
-  score = whole.rating.quality(pages.size) * F64(layouts.perfect_score)
+  score = sketches.quality(whole.score, pages.size) * F64(layouts.perfect_score)
   Plan {
     pages: pages.reversed(),
     score: score.round().to_int() else panic("a quality is at most 1"),
@@ -141,11 +91,6 @@ fn best_plans(story: [Photo], book: Album, wanted: Count) -> List<Plan> {
   canvas = Canvas(story, book)
   options =
     parallel.filled_by(book.page_count, page => page_options(page, story, book, canvas, wanted))
-  var so_far = Map.of(options[0], ((run, drafts)) => (run.end, drafts))
-  for page in options[1..] { so_far = add_page(so_far, page, wanted) }
-
-  whole = so_far[story.size].sorted_by(
-    draft => (draft.rating.smallest.is_favorite(), -draft.rating.score)
-  )
-  whole.first_items(wanted).map(plan_of)
+  first_page = Map.of(options[0], ((run, pages)) => (run.end, pages))
+  drafts.best_albums(first_page, options[1..], story.size, wanted).map(plan_of)
 }

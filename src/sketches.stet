@@ -3,6 +3,7 @@
 import ./album { Album }
 import ./geometry { Direction }
 import ./photos { Photo }
+import ./safety { Safety, of_picture }
 import ./solver { Nest }
 
 // How many times an ordinary photo's area a favorite would ideally have.
@@ -28,22 +29,20 @@ fn Smallest.times(self, factor: F64) -> Smallest {
 
 pub fn Smallest.is_favorite(self) -> Bool { @favorite <= @other * tolerance }
 
-// Whatever pages are added, if they keep one draft's favorites from being the smallest, then they
-// do the same for any draft with a higher safety.
-pub fn Smallest.safety(self) -> F64 {
-  if @is_favorite() { -1.0 / @favorite } else { 1.0 / @other }
+pub fn Smallest.safety(self) -> Safety {
+  if @is_favorite() { of_picture(@favorite, true) } else { of_picture(@other * tolerance, false) }
 }
 
 // How good some pages are. The scores of an album's pages add up to 0 if they're all full and each
 // photo has its ideal share of them, and otherwise to less.
 pub data Rating { score: F64 = 0.0, smallest: Smallest = Smallest {} }
 
-pub fn Rating.plus(self, more: Rating) -> Rating {
+fn Rating.plus(self, more: Rating) -> Rating {
   Rating { score: @score + more.score, smallest: @smallest.merge(more.smallest) }
 }
 
-// Turns the score into a fraction, which is 1 for a perfect album of any length.
-pub fn Rating.quality(self, page_count: Int) -> F64 { (@score / F64(page_count)).exp().sqrt() }
+// Turns an album's score into a fraction, which is 1 for a perfect album of any length.
+pub fn quality(score: F64, page_count: Int) -> F64 { (score / F64(page_count)).exp().sqrt() }
 
 // What the search needs to know of a block, whose width is `slope * height + offset`.
 pub data Outline {
