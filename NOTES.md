@@ -25,4 +25,7 @@
   its smallest picture is a favorite, unless it has only favorites.
 - Every page gets a photo, and a page break is within three photos of where an even share puts it.
 - If the search finds nothing, each page gets an even share in a single row, or else a single
-  column, with a score of 0. That only fits where it was missed for a photo being a mere speck.
+  column, with a score of 0. That's for photos so tiny beside the gaps that the search can't see them.
+- Sparing the favorites comes before any score, even if it makes an ordinary photo tiny.
+- In choosing which layouts to print, areas within a billionth of each other count as a tie. The
+  printed ones are ranked by their exact areas.

@@ -61,19 +61,28 @@ fn Kind.of(outline: Outline, canvas: Canvas) -> Kind {
   }
 }
 
+// Also keeps the row and the column whose ordinary photo has the smallest share. However poor they
+// are, they may be all that keeps a favorite on another page from being the smallest.
 fn best_of_each_kind(cuts: [Cut], canvas: Canvas) -> Frozen<Blocks> {
   var blocks: Blocks = [], best = Map<Kind, (F64, Sketch)>()
+  var safest_row = Shortlist { size: 1 }, safest_column = Shortlist { size: 1 }
   each_join(cuts, canvas, sketch => {
     outline = sketch.outline
     if outline.count <= keep_all_up_to { return blocks.push(Frozen.of(sketch)) }
 
     kind = Kind.of(outline, canvas)
+    if not kind.favorite_is_smallest {
+      edit safest = if outline.direction == :row { safest_row } else { safest_column }
+      safest.offer(-outline.smallest.other, sketch)
+    }
+
     merit = canvas.estimate(outline, min(outline.max_area(), canvas.share(outline.weight)))
     if best.get(kind) is some((to_beat, _)) and to_beat >= merit { return }
     best[kind] = (merit, sketch)
   })
 
   for _, (_, sketch) in best { blocks.push(Frozen.of(sketch)) }
+  for sketch in safest_row.finish() + safest_column.finish() { blocks.push_unique(sketch) }
   Frozen.of(blocks)
 }
 
@@ -141,19 +150,28 @@ fn Shortlist.trim(edit self) {
   @entries.truncate(@size)
 }
 
+fn Shortlist.finish(edit self) -> Blocks {
+  @trim()
+  @entries.map(entry => Frozen.of(entry.1))
+}
+
 // Returns promising ways to fill a page with the run, all different. Those in which a favorite
-// seems to be the smallest are chosen apart from the rest, so that they can't crowd them out.
+// seems to be the smallest are chosen apart from the rest, so that they can't crowd them out, and
+// so are those with the smallest ordinary photos.
 pub fn Nester.pages(edit self, run: Run, wanted: Count) -> List<Frozen<Sketch>> {
   if run.end - run.start == 1 { return @blocks(run).value }
 
   var sparing = Shortlist { size: max(wanted, shortlist_size) }
-  var slighting = Shortlist { size: sparing.size }
+  var slighting = Shortlist { size: sparing.size }, safest = Shortlist { size: wanted }
   each_join(@cuts(run), @canvas, sketch => {
-    edit shortlist = if sketch.outline.smallest.is_favorite() { slighting } else { sparing }
-    shortlist.offer(@canvas.estimate(sketch.outline, sketch.outline.max_area()), sketch)
+    (smallest, area) = (sketch.outline.smallest, sketch.outline.max_area())
+    estimate = @canvas.estimate(sketch.outline, area)
+    if smallest.is_favorite() { return slighting.offer(estimate, sketch) }
+    sparing.offer(estimate, sketch)
+    safest.offer(-smallest.other * area, sketch)
   })
 
-  sparing.trim()
-  slighting.trim()
-  (sparing.entries + slighting.entries).map(entry => Frozen.of(entry.1))
+  var pages = sparing.finish()
+  for sketch in safest.finish() { pages.push_unique(sketch) }
+  pages + slighting.finish()
 }

@@ -22,7 +22,7 @@ fn every_plan(photo_count: Size, page_count: Int) -> List<List<PagePlan>> {
   }
 
   var plans = List<List<PagePlan>>()
-  for count in 1..=photo_count {
+  for count in 1..=photo_count - (page_count - 1) {
     for earlier in every_plan(photo_count - count, page_count - 1) {
       for nest in every_nest(count) { plans.push(earlier + [PagePlan { count, nest }]) }
     }
@@ -63,9 +63,7 @@ fn plain_score(layout: Layout, book: Album) -> F64 {
   (sizes * fill).sqrt()
 }
 
-test "a few photos get the best of all layouts" (samples: Few, pages: Pages, gap: Gap) {
-  story = story_of(samples)
-  book = album_of(story, pages, gap)
+fn expect_best_of_all(story: [Photo], book: Album) {
   all = every_plan(story.size, book.page_count)
     .filter_map(plan => Plan { pages: plan, score: 0 }.solve(story, book))
     .map(layout => (layout.favorite_is_smallest, plain_score(layout, book)))
@@ -77,6 +75,20 @@ test "a few photos get the best of all layouts" (samples: Few, pages: Pages, gap
     expect layout.favorite_is_smallest == all[index].0
     expect (F64(layout.score) / F64(layouts.perfect_score) - all[index].1).abs() < 1e-9
   }
+}
+
+test "a few photos get the best of all layouts" (samples: Few, pages: Pages, gap: Gap) {
+  story = story_of(samples)
+  expect_best_of_all(story, album_of(story, pages, gap))
+}
+
+// No page can get more than four photos, so brute force is quick and the search skips nothing.
+type Longer = List<Sample> where 6 <= it.size <= 9
+type Spare = Int where 1 <= it <= 3
+
+test "a longer album gets the best of all layouts" (samples: Longer, spare: Spare, gap: Gap) {
+  story = story_of(samples)
+  expect_best_of_all(story, Album { ..album_of(story, 1, gap), page_count: story.size - spare })
 }
 
 // Returns the left, top, right and bottom edges, with a gap added to the last two. Equal fractions
@@ -118,6 +130,17 @@ test "a worse page is chosen if it keeps a favorite on another from being the sm
   story = photos.read_list("1:1 favorite max=70\n" + "3:2\n".repeat(7))
   found = best_layouts(story, album_of(story, 3, 4), 1)
   expect found.map(layout => layout.favorite_is_smallest) == [false]
+}
+
+test "a crowded page keeps a poor nesting whose tiny photo spares a favorite on another" {
+  (list, gap) = each(
+    ("16:9 * max=10,4:5 *,1:1 *,1:1 *,16:9 *,4:5 *,1:1 *,3:2 *,16:9,4:5", 0),
+    ("3:2 * max=5,1:1 *,16:9 *,4:5 *,4:5 *,1:1 *,4:5 *,1:1 *,16:9,2:3", 5),
+    ("2:3 * max=2,2:3 *,3:2 *,2:3 *,3:2 *,2:3 *,3:2 *,3:2 *,2:3 *,3:2", 3),
+  )
+  story = photos.read_list(list.replace(",", "\n"))
+  book = Album { page: Sides { width: 300, height: 300 }, page_count: 2, gap: Number(gap) }
+  expect best_layouts(story, book, 1).map(layout => layout.favorite_is_smallest) == [false]
 }
 
 test "nothing is found if the gap is wider than the page" {

@@ -1,4 +1,5 @@
 import ./helpers { Sample, every_nest, sketch_of, story_of }
+import ./layouts { PagePlan, Plan }
 import ./measure { Sides }
 
 test "a sketch agrees with the exact solver" (samples: [Sample; 4], gap: u8) {
@@ -17,6 +18,9 @@ test "a sketch agrees with the exact solver" (samples: [Sample; 4], gap: u8) {
     smallest = canvas.rate(sketch).smallest
     expect is_close(sketch.outline.max_area(), area_of(page.bounds.size))
     expect areas.min() is some(least) and is_close(min(smallest.favorite, smallest.other), least)
+
+    layout = Plan { pages: [PagePlan { count: story.size, nest }], score: 0 }.solve(story, book)
+    expect layout?.favorite_is_smallest == not safety.spares_favorites(smallest.safety())
   }
 }
 
