@@ -79,6 +79,13 @@ score of 100 would mean full pages, with ordinary photos of one size and favorit
 | `--top N` | the most layouts to print | 3 |
 | `--decimals N` | round the printed numbers to this many places | exact fractions |
 
+The rules hold of the exact numbers, and not always of rounded ones. `--decimals` prints the same
+layouts in the same order, with each length rounded to the nearest by itself, so each is off by at most
+half a unit in the last place. Proportions are then only close, and a gap or an edge that you work out
+by adding them up can be off by one and a half units. A rounded width or height stays within a limit
+that has no more places than you asked for, but can pass one that has: `max=100.6` prints as 101 with
+`--decimals 0`.
+
 It exits with 1 if it finds no layout, 2 for a mistake in the list or the options, and 3 if its output
 was lost. An album of 100 photos takes under a second, and one of 1,000 a few seconds. A thousand
 photos on one page, or a thousand layouts of a whole album, can take minutes.

@@ -67,6 +67,16 @@ test "lengths can be rounded, and margins asked for" with scenarios {
   })
 }
 
+test "a rounded length can only pass a limit that has more places than it" with scenarios {
+  (places, row) =
+    each((0, "1      100  116    101      67"), (1, "1      99.7  116.5  100.6    67.1"))
+  with_tool(() => {
+    output =
+      run_command("--page 300x300 --gap 5 --decimals {places}", input: "3:2 max=100.6").stdout
+    expect output.lines().has(row)
+  })
+}
+
 test "there's a spread for every ten photos, unless there's only one photo" with scenarios {
   with_tool(() => {
     for (count, pages) in [(1, 1), (2, 2), (10, 2), (11, 4)] {

@@ -1,10 +1,12 @@
 #!/usr/bin/env python3
 """Runs the built program, $PROGRAM, and checks the rules on the fractions that it prints."""
+import math
 import os
 import random
 import re
 import subprocess
 from collections import namedtuple
+from decimal import Decimal
 from fractions import Fraction
 
 Photo = namedtuple("Photo", "name shape is_favorite limit")
@@ -12,11 +14,13 @@ Album = namedtuple("Album", "page_count width height gap margin")
 Rect = namedtuple("Rect", "left top right bottom")
 
 SHAPES = ["3:2", "3:2", "3:2", "2:3", "2:3", "1:1", "4:5", "16:9", "2.39:1", "6016:4016"]
+LIMITS = [None] * 9 + ["60", "100.6", "150"]
+LENGTH = r"\d[\d /]*"
 
 
 def make_story(rng, count):
     return [
-        Photo(f"img{n}", rng.choice(SHAPES), rng.random() < 0.25, rng.choice([None] * 6 + [60, 150]))
+        Photo(f"img{n}", rng.choice(SHAPES), rng.random() < 0.25, rng.choice(LIMITS))
         for n in range(count)
     ]
 
@@ -28,6 +32,10 @@ def line_of(photo):
 
 def number(text):
     return sum(Fraction(part) for part in text.split())
+
+
+def cells_of(row):
+    return re.split(" {2,}", row)
 
 
 def bounds_of(rects):
@@ -51,13 +59,13 @@ def check_page(text, page_number, album):
     title, _, *rows, margins = text.splitlines()
     pictures, rects = [], []
     for row in rows:
-        label, *cells = re.split(" {2,}", row)
+        label, *cells = cells_of(row)
         x, y, w, h = map(number, cells)
         pictures.append((label.split()[1], w, h))
         rects.append(Rect(x, y, x + w, y + h))
 
     assert is_tiled(rects, album.gap), text
-    left, right, top, bottom = map(number, re.findall(r"\d[\d /]*", margins))
+    left, right, top, bottom = map(number, re.findall(LENGTH, margins))
     assert bounds_of(rects) == (left, top, album.width - right, album.height - bottom), text
 
     least_left = least_right = album.margin
@@ -79,11 +87,11 @@ def check_layout(text, story, album):
     """Returns the key that the layout should be ranked by."""
     pages = re.findall(r"^Page .*?^Leftover[^\n]*", text, re.M | re.S)
     assert len(pages) == album.page_count
-    limits = {photo.name: photo.limit for photo in story}
+    limits = {photo.name: Fraction(photo.limit) for photo in story if photo.limit}
     pictures = []
     for page_number, page in enumerate(pages, 1):
         on_page, spans_page = check_page(page, page_number, album)
-        assert spans_page or any(max(w, h) == limits[name] for name, w, h in on_page), page
+        assert spans_page or any(max(w, h) == limits.get(name) for name, w, h in on_page), page
         pictures += on_page
 
     assert [name for name, _, _ in pictures] == [photo.name for photo in story]
@@ -93,17 +101,44 @@ def check_layout(text, story, album):
     for photo, (_, w, h) in zip(story, pictures):
         across, down = map(Fraction, photo.shape.split(":"))
         assert w > 0 and w * down == h * across, photo
-        assert photo.limit is None or max(w, h) <= photo.limit, photo
+        assert photo.limit is None or max(w, h) <= limits[photo.name], photo
         is_slighted |= photo.is_favorite and w * h == smallest
 
     assert is_slighted == ("a favorite is the smallest" in text)
     return is_slighted, -float(re.search(r"score ([\d.]+)", text)[1])
 
 
-def check(story, page_count, width, height, gap, margin, top):
-    options = f"--page {width}x{height} --gap {gap} --margin {margin} --pages {page_count} --top {top}".split()
-    listing = "".join(map(line_of, story))
-    output = subprocess.check_output([os.environ["PROGRAM"], *options], input=listing, encoding="utf-8")
+def rounded(text, places):
+    """Rounds a printed fraction to the nearest, and a half upward."""
+    units = math.floor(number(text) * 10**places + Fraction(1, 2))
+    return f"{Decimal(units).scaleb(-places):f}"
+
+
+def check_rounding(exact_output, output, places):
+    """Checks that --decimals rounds each length by itself, and changes nothing else."""
+    for exact, line in zip(exact_output.splitlines(), output.splitlines(), strict=True):
+        if exact.startswith("Leftover"):
+            assert line == re.sub(LENGTH, lambda length: rounded(length[0], places), exact), line
+        elif exact[:1].isdigit():
+            label, *lengths = cells_of(exact)
+            assert cells_of(line) == [label] + [rounded(length, places) for length in lengths], line
+        elif exact.startswith("photo"):
+            assert cells_of(line) == cells_of(exact), line
+        else:
+            assert line == exact, line
+
+
+def run(story, options):
+    command = [os.environ["PROGRAM"], *options.split()]
+    return subprocess.check_output(command, input="".join(map(line_of, story)), encoding="utf-8")
+
+
+def check(story, page_count, width, height, gap, margin, top, places=None):
+    options = f"--page {width}x{height} --gap {gap} --margin {margin} --pages {page_count} --top {top}"
+    output = run(story, options)
+    if places is not None:
+        check_rounding(output, run(story, f"{options} --decimals {places}"), places)
+
     layouts = output.split("=== Layout")[1:]
     album = Album(page_count, width, height, Fraction(gap), Fraction(margin))
     keys = [check_layout(text, story, album) for text in layouts]
@@ -118,7 +153,7 @@ if __name__ == "__main__":
         page_count = rng.randint(1, min(len(story), 7))
         width, height = rng.choice([(300, 300), (350, 250), (210, 297)])
         gap, margin = rng.choice(["0", "3.175", "5", "15"]), rng.choice(["0", "0", "2.5", "12.7"])
-        check(story, page_count, width, height, gap, margin, top=25)
+        check(story, page_count, width, height, gap, margin, top=25, places=rng.choice([0, 1, 2, 6]))
 
     # A very long album, and a very crowded page.
     check(make_story(rng, 1000), 200, 300, 300, "4", "0", top=3)
