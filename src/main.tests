@@ -86,6 +86,28 @@ test "there's a spread for every ten photos, unless there's only one photo" with
   })
 }
 
+test "each spread is drawn above its own pages, with the fold between them" with scenarios {
+  with_tool(() => {
+    output = run_command("--page 30x5 --gap 1 --pages 5 --top 1", input: "3:2\n".repeat(5)).stdout
+    outline = output.lines().filter_map(line => {
+      if line.starts_with("Page") { return "{line}" }
+      if not line.contains("│") { return none }
+      line.char_list().filter(cell => cell.is_digit() or cell == '┊').map(cell => "{cell}").join("")
+    })
+
+    expect outline == [
+      "1┊2",
+      "Page 1, left of the fold",
+      "Page 2, right of the fold",
+      "3┊4",
+      "Page 3, left of the fold",
+      "Page 4, right of the fold",
+      "5",
+      "Page 5, left of the fold",
+    ]
+  })
+}
+
 test "a full page ranks second if its favorite is the smallest" with scenarios {
   with_tool(() => {
     output = run_command("--page 300x100 --gap 0 --pages 1", input: "1:1 *\n2:1").stdout
