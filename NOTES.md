@@ -32,3 +32,6 @@
 - Sparing the favorites comes before any score, even if it makes an ordinary photo tiny.
 - In choosing which layouts to print, areas within a billionth of each other count as a tie. The
   printed ones are ranked by their exact areas.
+- A line of the list ends in LF, CR LF or CR. It's a comment if it starts with `#`, and later in a
+  line a comment starts at a `#` that stands alone.
+- The words before a line's last proportions are the photo's name, even the word `favorite`.

@@ -52,7 +52,8 @@ fn read_photo(line: Str, number: Int) -> Photo {
 // Skips blank lines, and those that start with #.
 pub fn read_list(text: Str) -> List<Photo> {
   var story = List<Photo>()
-  for index, line in text.trim_prefix("\u{feff}").lines() {
+  unix_text = text.trim_prefix("\u{feff}").replace("\r\n", "\n").replace("\r", "\n")
+  for index, line in unix_text.lines() {
     if line.is_blank() or line.trim().starts_with("#") { continue }
     photo = read_photo(line, story.size + 1) catch problem {
       fail BadLine { line_number: index + 1, problem }

@@ -1,3 +1,5 @@
+import ./measure { Number }
+
 const landscape = Sides { width: 3, height: 2 }
 
 test "a line has a name, proportions and marks in any order" {
@@ -39,6 +41,51 @@ test "a mistake is reported with its line" {
     ("rings max=90 3:2", Problem.early_mark),
     ("* rings 3:2", Problem.early_mark),
   )
-  expect read_list("# Church\n3:2\n{line}") fails BadLine { line_number: 3, problem: found }
-    and found == problem
+  ending = each("\n", "\r\n", "\r")
+  expect read_list("# Church{ending}3:2{ending}{line}") fails BadLine {
+    line_number: 3,
+    problem: found,
+  } and found == problem
+}
+
+test "no photo is lost if the lines end in carriage returns alone" {
+  expect read_list("rings 3:2\rvows 2:3\r").map(photo => photo.name) == ["rings", "vows"]
+}
+
+// A line to generate. Each of its numbers is a count of millionths.
+data Entry { width: Units, height: Units, is_favorite: Bool, limit: Units?, style: Style }
+data Style { is_named: Bool, is_terse: Bool, ending: Ending }
+type Units = Int where it > 0
+
+table Ending      | text: Str {
+  line_feed       | "\n"
+  carriage_return | "\r"
+  both            | "\r\n"
+  blank_line      | " \n\t\n"
+  comment         | " # 4:5 * max=1\n"
+  comment_line    | "\n# 4:5\n"
+}
+
+test "every photo is read with its proportions and marks" (entries: List<Entry>) {
+  var text = "", story = List<Photo>()
+  for entry in entries {
+    name = if entry.style.is_named { "first kiss" } else { "" }
+    (by, mark) = if entry.style.is_terse { ("x", "*") } else { (":", "favorite") }
+    proportions = Sides { width: Number.units(entry.width), height: Number.units(entry.height) }
+    limit: Positive? = if entry.limit is some(units) { Number.units(units) } else { none }
+    story.push(Photo {
+      number: story.size + 1,
+      name,
+      proportions,
+      is_favorite: entry.is_favorite,
+      limit,
+    })
+
+    text.add("{name} {proportions.width}{by}{proportions.height}")
+    if entry.is_favorite { text.add(" {mark}") }
+    if limit is some(length) { text.add(" max={length}") }
+    text.add(entry.style.ending.text)
+  }
+
+  expect read_list(text) == story
 }
