@@ -3,6 +3,7 @@ import cli
 import io
 import system
 import ./album { Album }
+import ./layouts
 import ./measure { Count, Sides, Spacing }
 import ./photos { Photo }
 import ./report
@@ -56,7 +57,25 @@ fn album_for(photo_count: Size, options: Options) -> Album {
   book
 }
 
+spec fn is_as_asked(book: Album, options: Options) -> Bool {
+  book.page == options.page
+    and book.gap == options.gap
+    and book.margin == (options.margin else 0)
+    and (options.pages is none or options.pages == book.page_count)
+}
+
 fn run(options: Options) -> Text {
+  // The report gets ranked layouts of the list that was read, in the album that was asked for.
+  claim before report.describe(ranked, book, _) {
+    is_as_asked(book, options) and layouts.is_ranked(ranked) and 1 <= ranked.size <= options.top
+  }
+
+  claim before report.describe(ranked, book, _) {
+    any read_story(_) returned story {
+      every layout in ranked { layout.lays_out(story, book) and layout.keeps_off_fold(book) }
+    }
+  }
+
   story = read_story(options.file)
   book = album_for(story.size, options)
   ranked = search.best_layouts(story, book, options.top)

@@ -27,3 +27,7 @@ expect_text err 'no such file or folder'
 
 expect_exit 0 "$PROGRAM" --help
 expect_text out usage
+
+code=0
+"$PROGRAM" in --page 302x200 --gap 4 > /dev/full 2> err || code=$?
+[ "$code" = 3 ] || { echo "expected exit code 3 for lost output, but got $code"; exit 1; }
