@@ -37,12 +37,10 @@ pub fn Contenders.new(take drafts: List<Draft>, wanted: Count) -> Contenders {
   claim every draft in old drafts { has_leader(result.drafts, draft.safety) }
 
   drafts.sort_by(draft => -draft.score)
-  spec sorted = drafts
   var kept = List<Frozen<Draft>>(), safeties = List<Safety>()
-  for index, draft in take drafts {
+  for draft in take drafts {
     invariant every level in safeties { has_leader(kept, level) }
     invariant every other in kept { has_leader(kept, other.safety) }
-    invariant every other in sorted[..index] { has_leader(kept, other.safety) }
 
     outdone_by = safeties.partition_point(other => other >= draft.safety)
     if outdone_by >= wanted { continue }

@@ -190,7 +190,6 @@ fn Block.place(self, rect: Rect) -> List<Picture>? {
       proof geometry.shape_keeps_proportions(@shape, photo.proportions, rect.size)
       proof smaller_is_within_limit(photo, rect.size, @largest)
       proof larger_reaches_limit(photo, rect.size, @largest)
-      proof geometry.fitting_chains(@room, @largest, rect.size)
       [Picture { photo, rect }]
     }
     :pair(direction, first, second) => {

@@ -107,7 +107,11 @@ pub proof fn contents_keep_order(a: Rect, b: Rect, in_a: Rect, in_b: Rect, gap: 
   (right, bottom) = (a.right() + gap.units * a.scale(), a.bottom() + gap.units * a.scale())
   inner_gap = gap.units * in_a.scale()
   at_most_chains(right, a.scale(), b.left(), b.scale(), in_b.left(), in_b.scale())
+
+  // The same holds going down.
   at_most_chains(bottom, a.scale(), b.top(), b.scale(), in_b.top(), in_b.scale())
+
+  // What's inside `a` ends no later than `a` does.
   at_most_chains(
     in_a.right() + inner_gap,
     in_a.scale(),

@@ -91,17 +91,12 @@ proof fn part_is_at_its_largest(
   }
 
   geometry.fitting_chains(block.largest, largest, whole.size)
-  geometry.fitting_chains(block.largest, whole.size, place.size)
   geometry.sides_grow_together(block.shape, block.largest, place.size)
 }
 
 proof fn part_stops_whole(pictures: [Picture], place: Rect, whole: Rect, room: Extent) {
   require whole.holds(place)
   claim if cannot_grow(pictures, place.size, room) { cannot_grow(pictures, whole.size, room) }
-
-  prove place.size.fits_in(whole.size)
-
-  geometry.fitting_chains(room, place.size, whole.size)
 }
 
 // A strip has a gap between each two photos, and no limit can squeeze it to nothing.
