@@ -13,6 +13,13 @@ test "six photos are tried once in each nesting that fits" (samples: [Sample; 6]
   expect found.sorted() == fitting.map(nest => "{nest}").sorted()
 }
 
+test "no nesting of a fuller page is proposed twice" (samples: [Sample; 7]) {
+  story = story_of(samples)
+  var nester = Nester(story, Canvas(story, square))
+  found = nester.pages(Run { start: 0, end: 7 }, 2000).map(sketch => "{sketch.nest()}")
+  expect Set.of(found).size == found.size
+}
+
 test "square photos find their grid on a square page" {
   across = each(2, 3, 4, 5, 7)
   story = photos.read_list("1:1\n".repeat(across * across))

@@ -143,6 +143,11 @@ test "a crowded page keeps a poor nesting whose tiny photo spares a favorite on 
   expect best_layouts(story, book, 1).map(layout => layout.favorite_is_smallest) == [false]
 }
 
+test "a page break is within three photos of an even share, and leaves each page a photo" {
+  expect starts(1, 2, 20) == [7, 8, 9, 10, 11, 12, 13]
+  expect List.filled_by(4, page => starts(page, 3, 4)) == [[0], [1, 2], [2, 3], [4]]
+}
+
 test "nothing is found if the gap is wider than the page" {
   story = photos.read_list("3:2\n3:2")
   expect best_layouts(story, Album { ..album_of(story, 1, 0), gap: 300 }, 3).is_empty()
