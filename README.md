@@ -92,7 +92,8 @@ photos on one page, or a thousand layouts of a whole album, can take minutes.
 
 ## What's proved, and what's tested
 
-These are proved of every layout that the search returns:
+These are proved of the exact rectangles of every layout that's handed over for printing, given the
+list as it was read and the page, gap, margin and page count that were asked for:
 
 - Every photo appears once, in story order: on a page, each is left of or above all the later ones.
 - Every photo keeps its exact proportions, and neither of its sides is longer than its limit.
@@ -104,23 +105,33 @@ These are proved of every layout that the search returns:
   (or to that half gap) one way, or else one of them is at its limit.
 - A layout whose smallest picture is a favorite is listed after every one whose smallest isn't.
 
-It's proved that joining pages into albums, and cutting those down to `--top`, can't lose the favorites'
-cause: if any choice among the pages that were proposed spares them, so does the first album that's
-kept. That goes by the search's floating-point areas.
+Two things are proved of the search:
 
-It's also proved that there is a layout whenever an even share of the photos could go in a single row
-or column, which is when the gaps between them are shorter in all than the room on a page.
+- It returns a layout whenever an even share of the photos could go in a single row or column, which is
+  when the gaps between them add up to less than the room on a page.
+- If any choice among the pages that it proposes keeps the favorites from being the smallest, then the
+  first album that it picks does too, however long the album and whatever `--top` is. This goes by the
+  areas that it works out in floating point.
 
-These are only tested:
+The proofs are about runs that finish. That the command doesn't crash is only tested, and so are these:
 
-- That layouts are found where no single row or column fits, and that they're good ones. A page of up to six
-  photos is tried in every nesting. With more, the search keeps only the promising ones, and may miss
-  the best.
-- The scores, reading the list and the options, and the printing and drawing. test/printed_rules.py
-  checks the rules above again on the printed numbers.
+- **Which pages are proposed.** Up to six photos are tried in every nesting. With more, the search keeps
+  those that score well and those with the smallest ordinary photos. Page breaks stay within three photos
+  of an even share. So it may miss the best layout, one that spares the favorites, or the only one that
+  fits.
+- **The rest of picking albums:** that the floating-point areas agree with the exact ones, that each
+  page's proposals are passed on, that a picked album is made of the pages it was judged by, and that the
+  layouts after the first are the next best. The top layouts and their scores are compared with brute
+  force for up to five photos, and for up to nine if no page can get more than four. Picking is also
+  compared with it on albums of up to seven made-up pages.
+- **Reading** the list and the options.
+- **Printing.** test/printed_rules.py checks the first list above again on the printed fractions, and
+  that `--decimals` only rounds them.
+- **Drawing.** Each edge of a box is within one character of where the photo's is.
 
 ## The code
 
-`search` shares the photos over the pages, and `nesting` proposes rows and columns for each, both
-judging by the floating-point `sketches`. `solver` and `geometry` then solve the chosen ones exactly,
-`layouts` ranks them, and `report` and `drawing` print them.
+`search` shares the photos over the pages, `nesting` proposes rows and columns for each, and `drafts`
+joins those into albums, all judging by the floating-point `sketches` and the favorites' `safety`.
+`solver` and `geometry` then solve the chosen ones exactly, `layouts` ranks them, and `report` and
+`drawing` print them.
