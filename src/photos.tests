@@ -89,3 +89,16 @@ test "every photo is read with its proportions and marks" (entries: List<Entry>)
 
   expect read_list(text) == story
 }
+
+test "a name doesn't swallow a mark or another photo's proportions" {
+  (line, problem) = each(
+    ("rings favorite 3:2", Problem.early_mark),
+    ("vows* 3:2", Problem.early_mark),
+    ("rings MAX=90 3:2", Problem.early_mark),
+    ("rings 3:2 #was 4:5", Problem.two_proportions),
+    ("rings 3:2 at 16:30", Problem.two_proportions),
+    ("rings 3:2 max 100x80", Problem.two_proportions),
+    ("3:2, 2:3, 1:1", Problem.two_proportions),
+  )
+  expect read_list(line) fails BadLine { line_number: 1, problem: found } and found == problem
+}
