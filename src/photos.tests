@@ -102,3 +102,37 @@ test "a name doesn't swallow a mark or another photo's proportions" {
   )
   expect read_list(line) fails BadLine { line_number: 1, problem: found } and found == problem
 }
+
+// Something that she might put on a line, and what she'd mean by it.
+table Piece  | text: Str  | meaning: Meaning {
+  word       | "rings"    | :name
+  tag        | "#was"     | :name
+  ratio      | "3:2"      | :proportions
+  pixels     | "600x400"  | :proportions
+  favorite   | "favorite" | :favorite
+  capital    | "Favorite" | :favorite
+  star       | "*"        | :favorite
+  starred    | "vows*"    | :favorite
+  limit      | "max=90"   | :limit
+  loud_limit | "MAX=90"   | :limit
+}
+
+type Meaning = name | proportions | favorite | limit
+
+test "a line is refused, or else all that it says takes effect" {
+  pieces = [each(Piece.all), each(Piece.all), each(Piece.all)]
+  (start, separator) = (each("", "a "), each(" ", ", ", ";"))
+  line = "{start}{pieces[0].text}{separator}{pieces[1].text} {pieces[2].text}"
+  if line.starts_with("#") { return }
+
+  story = read_list(line) catch _ { return }
+  meanings = pieces.map(piece => piece.meaning)
+  expect story.size == meanings.count(meaning => meaning is :proportions)
+  expect story.any(photo => photo.is_favorite) == meanings.has(:favorite)
+  expect story.any(photo => photo.limit is not none) == meanings.has(:limit)
+}
+
+test "a name may have numbers in it, and may start with the time of day" {
+  name = each("IMG_6000x4000.jpg", "8x10/rings.jpg", "9:05 hair", "Max, Ann; 2", "favorite-aunt")
+  expect read_list("{name} 3:2") == [Photo { number: 1, name, proportions: landscape }]
+}
