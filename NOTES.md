@@ -34,4 +34,5 @@
   printed ones are ranked by their exact areas.
 - A line of the list ends in LF, CR LF or CR. It's a comment if it starts with `#`, and later in a
   line a comment starts at a `#` that stands alone.
-- The words before a line's last proportions are the photo's name, even the word `favorite`.
+- A line is refused if the photo's name has proportions, `*`, `max=` or the word `favorite` in it,
+  in capitals or not. But a name may start with a time of day, as in `16:30 toast 3:2`.

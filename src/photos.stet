@@ -16,12 +16,30 @@ pub fn Photo.label(self) -> Text {
 pub table Problem | message: Str {
   bad_proportions | "expected proportions such as 3:2, with only `favorite` or max=LENGTH after them"
   bad_limit       | "max= needs a length above 0, such as max=250"
-  two_proportions | "there are two proportions; for a limit, write max=LENGTH"
+  two_proportions | "there are two proportions; a limit is max=LENGTH, and a comment needs a lone #"
   two_limits      | "max= is given twice"
-  early_mark      | "* and max= go after the proportions"
+  early_mark      | "`favorite`, * and max= go after the proportions, and can't be in a name"
 }
 
 pub data BadLine { line_number: Int, problem: Problem }
+
+// Says whether a word looks like 9:05 or 16:30.
+fn is_time_of_day(word: Str) -> Bool {
+  (hours, some(minutes)) = word.cut(':') else return false
+  minutes.size == 2 and hours.to_int() is some(0..=23) and minutes.to_int() is some(0..=59)
+}
+
+const separators = ascii_set(" ,;#")
+
+// Refuses proportions and marks in a name, where they'd be silently ignored.
+fn check_name(words: [Str]) {
+  starts_with_time = words.size > 1 and is_time_of_day(words[0])
+  rest = if starts_with_time { words[1..] } else { words }
+  name = rest.join(" ").lower_ascii()
+  pieces = name.split_in(separators)
+  if pieces.any(piece => Sides.read(piece) is not none) { fail Problem.two_proportions }
+  if pieces.has("favorite") or name.has('*') or name.contains("max=") { fail Problem.early_mark }
+}
 
 // Reads from the end of the line, so that a name may have several words.
 fn read_photo(line: Str, number: Int) -> Photo {
@@ -35,13 +53,7 @@ fn read_photo(line: Str, number: Int) -> Photo {
       limit = measure.read_positive(length) else fail Problem.bad_limit
     } else {
       proportions = Sides.read(word) else fail Problem.bad_proportions
-
-      // If these were taken for part of the name, they'd be silently ignored.
-      if words.last() is some(last) and Sides.read(last) is not none {
-        fail Problem.two_proportions
-      }
-
-      if words.any(early => early == "*" or early.starts_with("max=")) { fail Problem.early_mark }
+      check_name(words)
       return Photo { number, name: words.join(" "), proportions, is_favorite, limit }
     }
   }
