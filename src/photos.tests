@@ -136,3 +136,8 @@ test "a name may have numbers in it, and may start with the time of day" {
   name = each("IMG_6000x4000.jpg", "8x10/rings.jpg", "9:05 hair", "Max, Ann; 2", "favorite-aunt")
   expect read_list("{name} 3:2") == [Photo { number: 1, name, proportions: landscape }]
 }
+
+test "a character that she can't see doesn't hide a photo in a comment, or make one of it" {
+  text = each("# Church\u{2028}rings 3:2\n", "rings 3:2\n\u{feff}# vows 4:5\n")
+  expect read_list(text).map(photo => photo.name) == ["rings"]
+}
