@@ -64,6 +64,13 @@ table Ending      | text: Str {
   blank_line      | " \n\t\n"
   comment         | " # 4:5 * max=1\n"
   comment_line    | "\n# 4:5\n"
+  vertical_tab    | " # 4:5\u{b}"
+  form_feed       | " # 4:5\u{c}"
+  next_line       | " # 4:5\u{85}"
+  line_separator  | " # 4:5\u{2028}"
+  paragraph       | " # 4:5\u{2029}"
+  no_break_spaces | "\u{a0}\n\u{a0}# 4:5\n"
+  joined_file     | "\n\u{feff}# 4:5\n"
 }
 
 test "every photo is read with its proportions and marks" (entries: List<Entry>) {
