@@ -32,7 +32,8 @@
 - Sparing the favorites comes before any score, even if it makes an ordinary photo tiny.
 - In choosing which layouts to print, areas within a billionth of each other count as a tie. The
   printed ones are ranked by their exact areas.
-- A line of the list ends in LF, CR LF or CR. It's a comment if it starts with `#`, and later in a
+- A line of the list ends in LF, CR LF, CR or any other Unicode line break, any Unicode space parts
+  its words, and byte-order marks are ignored. It's a comment if it starts with `#`, and later in a
   line a comment starts at a `#` that stands alone.
 - A line is refused if the photo's name has proportions, `*`, `max=` or the word `favorite` in it,
   in capitals or not. But a name may start with a time of day, as in `16:30 toast 3:2`.

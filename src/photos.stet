@@ -1,4 +1,5 @@
 // The list of photos, which has a line such as "first kiss 3:2 favorite max=250" for each.
+import unicode
 import ./measure { Positive, Sides }
 
 pub data Photo {
@@ -43,7 +44,7 @@ fn check_name(words: [Str]) {
 
 // Reads from the end of the line, so that a name may have several words.
 fn read_photo(line: Str, number: Int) -> Photo {
-  var words = line.words().list(), is_favorite = false, limit: Positive? = none
+  var words = unicode.words(line), is_favorite = false, limit: Positive? = none
   if words.find("#") is some(comment) { words.truncate(comment) }
   while words.pop() is some(word) {
     if word == "favorite" or word == "*" {
@@ -61,13 +62,22 @@ fn read_photo(line: Str, number: Int) -> Photo {
   fail Problem.bad_proportions
 }
 
+// A list that was joined from several files may have one at the start of each.
+const byte_order_mark = "\u{feff}"
+
+// These are all of Unicode's line breaks. Word processors write some of the rarer ones.
+fn ends_line(character: Char) -> Bool {
+  character is '\n'..='\r' | '\u{85}' | '\u{2028}' | '\u{2029}'
+}
+
 // Skips blank lines, and those that start with #.
 pub fn read_list(text: Str) -> List<Photo> {
   var story = List<Photo>()
-  unix_text = text.trim_prefix("\u{feff}").replace("\r\n", "\n").replace("\r", "\n")
-  for index, line in unix_text.lines() {
-    if line.is_blank() or line.trim().starts_with("#") { continue }
-    photo = read_photo(line, story.size + 1) catch problem {
+  plain_text = text.replace(byte_order_mark, "").replace("\r\n", "\n")
+  for index, line in unicode.split_where(plain_text, ends_line) {
+    content = unicode.trim(line)
+    if content.is_empty() or content.starts_with("#") { continue }
+    photo = read_photo(content, story.size + 1) catch problem {
       fail BadLine { line_number: index + 1, problem }
     }
 
