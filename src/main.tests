@@ -67,13 +67,23 @@ test "lengths can be rounded, and margins asked for" with scenarios {
   })
 }
 
-test "a rounded length can only pass a limit that has more places than it" with scenarios {
+test "a rounded length doesn't pass its limit" with scenarios {
   (places, row) =
-    each((0, "1      100  116    101      67"), (1, "1      99.7  116.5  100.6    67.1"))
+    each((0, "1      100  116    100      67"), (1, "1      99.7  116.5  100.6    67.1"))
   with_tool(() => {
     output =
       run_command("--page 300x300 --gap 5 --decimals {places}", input: "3:2 max=100.6").stdout
     expect output.lines().has(row)
+  })
+}
+
+test "rounding doesn't lay a photo across the fold" with scenarios {
+  (list, sizes, row) = each(
+    ("1:1\n1:1\n1:1\n1:1", "--page 301x151 --gap 0", "2      151  0    150     151"),
+    ("3:2\n3:2", "--page 12.75x10 --gap 0.125", "1      0  1     12       8"),
+  )
+  with_tool(() => {
+    expect run_command("{sizes} --top 1 --decimals 0", input: list).stdout.lines().has(row)
   })
 }
 
