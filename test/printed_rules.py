@@ -114,14 +114,30 @@ def rounded(text, places):
     return f"{Decimal(units).scaleb(-places):f}"
 
 
-def check_rounding(exact_output, output, places):
-    """Checks that --decimals rounds each length by itself, and changes nothing else."""
+def check_rounded_row(exact, line, places, story, album):
+    """Checks that each length is the nearest that keeps the photo on its page and within its limit."""
+    (exact_label, *lengths), (label, *cells) = cells_of(exact), cells_of(line)
+    assert label == exact_label, line
+    photo = next(photo for photo in story if photo.name == label.split()[1])
+    limit = Fraction(photo.limit) if photo.limit else math.inf
+    x, y, _, _ = map(number, cells)
+    bounds = [album.width, album.height, min(limit, album.width - x), min(limit, album.height - y)]
+    for length, cell, most in zip(lengths, cells, bounds, strict=True):
+        nearest = rounded(length, places)
+        if number(nearest) <= most:
+            assert cell == nearest, line
+        else:
+            assert cell == rounded(cell, places), line
+            assert 0 <= most - number(cell) < Fraction(1, 10**places), line
+
+
+def check_rounding(exact_output, output, places, story, album):
+    """Checks that --decimals rounds each length, and changes nothing else."""
     for exact, line in zip(exact_output.splitlines(), output.splitlines(), strict=True):
         if exact.startswith("Leftover"):
             assert line == re.sub(LENGTH, lambda length: rounded(length[0], places), exact), line
         elif exact[:1].isdigit():
-            label, *lengths = cells_of(exact)
-            assert cells_of(line) == [label] + [rounded(length, places) for length in lengths], line
+            check_rounded_row(exact, line, places, story, album)
         elif exact.startswith("photo"):
             assert cells_of(line) == cells_of(exact), line
         else:
@@ -136,11 +152,11 @@ def run(story, options):
 def check(story, page_count, width, height, gap, margin, top, places=None):
     options = f"--page {width}x{height} --gap {gap} --margin {margin} --pages {page_count} --top {top}"
     output = run(story, options)
+    album = Album(page_count, *map(Fraction, (width, height, gap, margin)))
     if places is not None:
-        check_rounding(output, run(story, f"{options} --decimals {places}"), places)
+        check_rounding(output, run(story, f"{options} --decimals {places}"), places, story, album)
 
     layouts = output.split("=== Layout")[1:]
-    album = Album(page_count, width, height, Fraction(gap), Fraction(margin))
     keys = [check_layout(text, story, album) for text in layouts]
     assert 1 <= len(keys) <= top and keys == sorted(keys)
     assert len({text.partition("\n")[2].strip() for text in layouts}) == len(layouts)
@@ -154,6 +170,12 @@ if __name__ == "__main__":
         width, height = rng.choice([(300, 300), (350, 250), (210, 297)])
         gap, margin = rng.choice(["0", "3.175", "5", "15"]), rng.choice(["0", "0", "2.5", "12.7"])
         check(story, page_count, width, height, gap, margin, top=25, places=rng.choice([0, 1, 2, 6]))
+
+    # Pages in inches, where rounding is coarse beside the photos and the gaps.
+    for _ in range(20):
+        story = make_story(rng, rng.randint(2, 14))
+        width, height = rng.choice([("12.75", "9.75"), ("8.5", "11"), ("11", "11"), ("1.9", "0.9")])
+        check(story, 2, width, height, rng.choice(["0", "0.125"]), "0", top=10, places=rng.randint(0, 1))
 
     # A very long album, and a very crowded page.
     check(make_story(rng, 1000), 200, 300, 300, "4", "0", top=3)
