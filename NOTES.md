@@ -9,9 +9,8 @@
 - **The smallest picture of what?** Of the whole layout, by area. A favorite that ties for smallest
   counts as the smallest.
 - **What does a limit measure?** The photo's longer side as printed, in the page's unit.
-- **Should rounded numbers keep the rules?** They can't keep them all, so the rules are about the
-  exact ones. `--decimals` rounds to the nearest, which can print a length just past its limit.
-  Rounding sizes down would keep the limits, at twice the error.
+- **Should rounded numbers keep the rules?** They can't keep them all. `--decimals` keeps each photo
+  within its limit and on its page, and gives up exact proportions and equal gaps.
 
 ## Rules that must always hold
 1. Every photo appears once, in story order.

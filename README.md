@@ -79,12 +79,10 @@ score of 100 would mean full pages, with ordinary photos of one size and favorit
 | `--top N` | the most layouts to print | 3 |
 | `--decimals N` | round the printed numbers to this many places | exact fractions |
 
-The rules hold of the exact numbers, and not always of rounded ones. `--decimals` prints the same
-layouts in the same order, with each length rounded to the nearest by itself, so each is off by at most
-half a unit in the last place. Proportions are then only close, and a gap or an edge that you work out
-by adding them up can be off by one and a half units. A rounded width or height stays within a limit
-that has no more places than you asked for, but can pass one that has: `max=100.6` prints as 101 with
-`--decimals 0`.
+`--decimals` prints the same layouts in the same order. It rounds each length to the nearest, but never
+past a photo's limit or the edge of its page: a photo at `max=100.6` prints as 100 with `--decimals 0`.
+Proportions, gaps and margins are then only close, and where the gap is under two units of the last
+place, neighbors can touch or overlap.
 
 It exits with 1 if it finds no layout, 2 for a mistake in the list or the options, and 3 if its output
 was lost. An album of 100 photos takes under a second, and one of 1,000 a few seconds. A thousand
@@ -126,7 +124,7 @@ The proofs are about runs that finish. That the command doesn't crash is only te
   compared with it on albums of up to seven made-up pages.
 - **Reading** the list and the options.
 - **Printing.** test/printed_rules.py checks the first list above again on the printed fractions, and
-  that `--decimals` only rounds them.
+  that `--decimals` only rounds them, within the limits and the page.
 - **Drawing.** Each edge of a box is within one character of where the photo's is.
 
 ## The code
