@@ -31,3 +31,8 @@ expect_text out usage
 code=0
 "$PROGRAM" in --page 302x200 --gap 4 > /dev/full 2> err || code=$?
 [ "$code" = 3 ] || { echo "expected exit code 3 for lost output, but got $code"; exit 1; }
+
+# This takes about a second. The time limit is only there to catch needless work.
+for _ in $(seq 20); do printf '3:2\n2:3\n4:5\n16:9\n1:1\n'; done > unmarked
+expect_exit 0 timeout 45 "$PROGRAM" unmarked --page 300x300 --gap 5 --top 100
+expect_text out '=== Layout 100:'
