@@ -43,6 +43,11 @@ fn page_options(
   options
 }
 
+fn album_options(story: [Photo], book: Album, wanted: Count) -> List<drafts.Options> {
+  canvas = Canvas(story, book)
+  parallel.filled_by(book.page_count, page => page_options(page, story, book, canvas, wanted))
+}
+
 fn plan_of(whole: Frozen<Draft>) -> Plan {
   var pages = List<PagePlan>(), draft = whole
   loop {
@@ -88,9 +93,7 @@ fn last_resort(story: [Photo], book: Album) -> Layout? {
 fn best_plans(story: [Photo], book: Album, wanted: Count) -> List<Plan> {
   claim result.size <= wanted
 
-  canvas = Canvas(story, book)
-  options =
-    parallel.filled_by(book.page_count, page => page_options(page, story, book, canvas, wanted))
+  options = album_options(story, book, wanted)
   first_page = Map.of(options[0], ((run, pages)) => (run.end, pages))
   drafts.best_albums(first_page, options[1..], story.size, wanted).map(plan_of)
 }

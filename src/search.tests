@@ -143,6 +143,18 @@ test "a crowded page keeps a poor nesting whose tiny photo spares a favorite on 
   expect best_layouts(story, book, 1).map(layout => layout.favorite_is_smallest) == [false]
 }
 
+test "of the pages that would spare every favorite, only the best are joined" (
+  samples: Longer,
+  gap: Gap,
+) {
+  story = story_of(samples)
+  runs = album_options(story, album_of(story, 3, gap), 2).flat_map(options => options)
+  favorites = runs.flat_map(((_, pages)) => pages.drafts).filter(page => page.safety < 0)
+  for (_, pages) in runs {
+    expect pages.drafts.count(page => favorites.all(other => page.safety > -other.safety)) <= 2
+  }
+}
+
 test "a page break is within three photos of an even share, and leaves each page a photo" {
   expect starts(1, 2, 20) == [7, 8, 9, 10, 11, 12, 13]
   expect List.filled_by(4, page => starts(page, 3, 4)) == [[0], [1, 2], [2, 3], [4]]
