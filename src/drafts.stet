@@ -3,7 +3,7 @@
 // on another page from being the smallest.
 import ./measure { Count }
 import ./nesting { Run }
-import ./safety { Safety, joint, spares_favorites }
+import ./safety { Safety, capped, joint, spares_favorites }
 import ./sketches { Canvas, Sketch }
 
 // One or more pages in a row. `outdone_by` counts the drafts of the same photos and pages that are
@@ -56,6 +56,24 @@ pub type Beginnings = Map<Size, Contenders>
 
 // The ways to fill one page, for each run of photos that it might get.
 pub type Options = List<(Run, Contenders)>
+
+// A page that would spare every favorite gains nothing by being safer still. Such pages are made
+// equally safe, so that only the best few of them are left to join.
+pub fn without_needless_safety(pages: [Options], wanted: Count) -> List<Options> {
+  var worst: Safety = 0
+  for options in pages {
+    for (_, contenders) in options {
+      for draft in contenders.drafts { worst = min(worst, draft.safety) }
+    }
+  }
+
+  pages.map(options => options.map(((run, contenders)) => (run, contenders.capped(worst, wanted))))
+}
+
+fn Contenders.capped(self, worst: Safety, wanted: Count) -> Contenders {
+  drafts = @drafts.map(draft => Draft { ..draft.value, safety: capped(draft.safety, worst) })
+  Contenders(drafts, wanted)
+}
 
 spec fn has_beginning(beginnings: Beginnings, end: Size, level: Safety) -> Bool {
   beginnings.get(end) is some(found) and has_leader(found.drafts, level)

@@ -48,7 +48,9 @@ test "no album is dropped for one that ranks below it" (pages: Pages, wanted: Sm
     .filter(album => album.sum(choice => choice.photo_count) == photo_count)
     .map(album => (slights_a_favorite(album), F64(album.sum(choice => choice.cost))))
 
-  options = List.filled_by(pages.size, page => options_of(page, pages[page], wanted))
+  var options = List.filled_by(pages.size, page => options_of(page, pages[page], wanted))
+  if each(false, true) { options = without_needless_safety(options, wanted) }
+
   first_page = Map.of(options[0], ((run, drafts)) => (run.end, drafts))
   found = best_albums(first_page, options[1..], photo_count, wanted)
   expect found.map(draft => (not spares_favorites(draft.safety), -draft.score))

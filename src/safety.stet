@@ -27,6 +27,20 @@ pub proof fn safer_parts_make_safer_whole(a: Safety, b: Safety, safer_a: Safety,
   claim if safer_a >= a and safer_b >= b { joint(safer_a, safer_b) >= joint(a, b) }
 }
 
+// Lowers a safety to what it takes to spare the favorite of the `worst` page.
+pub fn capped(safety: Safety, worst: Safety) -> Safety {
+  if safety > worst.abs() { worst.abs() + 1 } else { safety }
+}
+
+// So long as no page is worse than `worst`, capping doesn't change which albums spare the
+// favorites.
+pub proof fn capping_changes_no_verdict(a: Safety, b: Safety, worst: Safety) {
+  claim (capped(a, worst) > 0) == (a > 0)
+  claim if a >= worst and b >= worst {
+    joint(capped(a, worst), capped(b, worst)) == capped(joint(a, b), worst)
+  }
+}
+
 test "the smaller of two pictures decides" (a: u32, b: u32) {
   (favorite, other) = (F64(a) / 7.0, F64(b) / 7.0)
   expect spares_favorites(joint(of_picture(favorite, true), of_picture(other, false))) == (b < a)

@@ -45,7 +45,9 @@ fn page_options(
 
 fn album_options(story: [Photo], book: Album, wanted: Count) -> List<drafts.Options> {
   canvas = Canvas(story, book)
-  parallel.filled_by(book.page_count, page => page_options(page, story, book, canvas, wanted))
+  proposed =
+    parallel.filled_by(book.page_count, page => page_options(page, story, book, canvas, wanted))
+  drafts.without_needless_safety(proposed, wanted)
 }
 
 fn plan_of(whole: Frozen<Draft>) -> Plan {
