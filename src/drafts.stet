@@ -179,7 +179,7 @@ pub fn best_albums(
 ) -> List<Frozen<Draft>> {
   claim result.size <= wanted
   claim if can_reach(first_page, later_pages, photo_count, 1) {
-    result.size > 0 and spares_favorites(result[0].safety)
+    result.size > 0 and result[0].safety >= 1
   }
 
   var so_far = first_page

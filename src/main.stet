@@ -76,6 +76,12 @@ fn run(options: Options) -> Text {
     }
   }
 
+  // Nothing is rounded unless that was asked for, and layouts that were found are never withheld.
+  claim before report.describe(_, _, decimals) { decimals == options.decimals }
+  claim after search.best_layouts(_, _, _) returned found {
+    found.is_empty() or report.describe(found, _, _) called
+  }
+
   story = read_story(options.file)
   book = album_for(story.size, options)
   ranked = search.best_layouts(story, book, options.top)
