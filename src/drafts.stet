@@ -144,7 +144,7 @@ fn add_page(so_far: Beginnings, options: Options, wanted: Count) -> Beginnings {
       }
     }
 
-    beginnings = so_far.get(run.start) else continue
+    beginnings = so_far[run.start]
     add_pairs(edit longer.get_or_insert(run.end, []), beginnings, pages, wanted)
   }
 
