@@ -11,6 +11,17 @@
 - **What does a limit measure?** The photo's longer side as printed, in the page's unit.
 - **Should rounded numbers keep the rules?** They can't keep them all. `--decimals` keeps each photo
   within its limit and on its page, and gives up exact proportions and equal gaps.
+- **Should a photo be shrunk to spare a favorite?** It is: sparing the favorites comes before any
+  score. Beside a favorite with `max=30`, an ordinary photo may get 28 by 19 on a page of 300. The
+  alternative is not to count a favorite that's already at its limit.
+- **How far should the search go to spare a favorite?** A page break stays within three photos of an
+  even share, so it misses a spread that needs eight photos on the left and one on the right. Trying
+  more breaks would be slower, and would give lopsided spreads.
+- **Is a favorite spared if it's larger by under a billionth?** In choosing which layouts to print,
+  that's a tie, but the printed ones are ranked by their exact areas. So a larger `--top` can bring
+  such a layout to the front. The alternative is a slower search, in exact numbers.
+- **May a name start with a time of day?** It may, as in `16:30 toast 3:2`. The price is that
+  `8:10 was 4:5` is read as a 4:5 photo, where other lines with two proportions are refused.
 
 ## Rules that must always hold
 1. Every photo appears once, in story order.
@@ -25,14 +36,11 @@
   ideal area, and of the part of each page that its block of photos fills. A favorite's ideal area,
   and its weight in the mean, is 2.5 times another photo's. A page counts as 0.7 times as full if
   its smallest picture is a favorite, unless it has only favorites.
-- Every page gets a photo, and a page break is within three photos of where an even share puts it.
+- Every page gets a photo.
 - If the search finds nothing, each page gets an even share in a single row, or else a single
   column, with a score of 0. That's for photos so tiny beside the gaps that the search can't see them.
-- Sparing the favorites comes before any score, even if it makes an ordinary photo tiny.
-- In choosing which layouts to print, areas within a billionth of each other count as a tie. The
-  printed ones are ranked by their exact areas.
 - A line of the list ends in LF, CR LF, CR or any other Unicode line break, any Unicode space parts
   its words, and byte-order marks are ignored. It's a comment if it starts with `#`, and later in a
   line a comment starts at a `#` that stands alone.
 - A line is refused if the photo's name has proportions, `*`, `max=` or the word `favorite` in it,
-  in capitals or not. But a name may start with a time of day, as in `16:30 toast 3:2`.
+  in capitals or not.

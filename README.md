@@ -84,9 +84,10 @@ past a photo's limit or the edge of its page: a photo at `max=100.6` prints as 1
 Proportions, gaps and margins are then only close, and where the gap is under two units of the last
 place, neighbors can touch or overlap.
 
-It exits with 1 if it finds no layout, 2 for a mistake in the list or the options, and 3 if its output
-was lost. An album of 100 photos takes under a second, and one of 1,000 a few seconds. A thousand
-photos on one page, or a thousand layouts of a whole album, can take minutes.
+It exits with 1 if it finds no layout, 2 for a mistake in the list or the options, 3 if its output was
+lost, and 141 if a pipe was closed. An album of 100 photos takes under a second, and one of 1,000 a few
+seconds. A thousand photos on one page can take minutes. With favorites, a large `--top` is costly too:
+100 layouts of 100 photos take some 20 to 30 seconds and 400 MB, and thousands can use up the memory.
 
 ## What's proved, and what's tested
 
@@ -106,10 +107,11 @@ list as it was read and the page, gap, margin and page count that were asked for
 Two things are proved of the search:
 
 - It returns a layout whenever an even share of the photos could go in a single row or column, which is
-  when the gaps between them add up to less than the room on a page.
+  when the gaps between them add up to less than the room on a page. What it returns is handed over for
+  printing.
 - If any choice among the pages that it proposes keeps the favorites from being the smallest, then the
-  first album that it picks does too, however long the album and whatever `--top` is. This goes by the
-  areas that it works out in floating point.
+  first album that it picks does too, however long the album and whatever `--top` is. This goes by its
+  own note of each page's smallest picture, which it works out in floating point.
 
 The proofs are about runs that finish. That the command doesn't crash is only tested, and so are these:
 
@@ -117,11 +119,11 @@ The proofs are about runs that finish. That the command doesn't crash is only te
   those that score well and those with the smallest ordinary photos. Page breaks stay within three photos
   of an even share. So it may miss the best layout, one that spares the favorites, or the only one that
   fits.
-- **The rest of picking albums:** that the floating-point areas agree with the exact ones, that each
-  page's proposals are passed on, that a picked album is made of the pages it was judged by, and that the
-  layouts after the first are the next best. The top layouts and their scores are compared with brute
-  force for up to five photos, and for up to nine if no page can get more than four. Picking is also
-  compared with it on albums of up to seven made-up pages.
+- **The rest of picking albums:** that those notes agree with the exact areas, that each page's proposals
+  are passed on unless they're outdone, that a picked album is made of the pages it was judged by and is
+  then solved and returned, and that the layouts after the first are the next best. The top layouts and
+  their scores are compared with brute force for up to five photos, and for up to nine if no page can get
+  more than four. Picking is also compared with it on albums of up to seven made-up pages.
 - **Reading** the list and the options.
 - **Printing.** test/printed_rules.py checks the first list above again on the printed fractions, and
   that `--decimals` only rounds them, within the limits and the page.
