@@ -106,6 +106,8 @@ pub proof fn contents_keep_order(a: Rect, b: Rect, in_a: Rect, in_b: Rect, gap: 
   // Across and down alike, the edges come in the order in_a, a, b, in_b.
   (right, bottom) = (a.right() + gap.units * a.scale(), a.bottom() + gap.units * a.scale())
   inner_gap = gap.units * in_a.scale()
+
+  // Going across, what is in b starts at least a gap after a ends.
   at_most_chains(right, a.scale(), b.left(), b.scale(), in_b.left(), in_b.scale())
 
   // The same holds going down.
