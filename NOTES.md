@@ -1,27 +1,12 @@
 # Notes
 
 ## Open questions about the spec
-- **Is a layout one page, one spread or a whole album?** Any of them: `--pages` says how many pages
-  the photos are shared over. Pages 1 and 2 face each other, then 3 and 4, and so on. The page size
-  is that of one page, so the fold is a page's edge, and a layout of one page has no fold.
-- **Is the space across the fold a gap?** Only when the photos fill the width of both pages. It's
-  never less than a gap, and any more is leftover margin.
-- **The smallest picture of what?** Of the whole layout, by area. A favorite that ties for smallest
-  counts as the smallest.
-- **What does a limit measure?** The photo's longer side as printed, in the page's unit.
-- **Should rounded numbers keep the rules?** They can't keep them all. `--decimals` keeps each photo
-  within its limit and on its page, and gives up exact proportions and equal gaps.
-- **Should a photo be shrunk to spare a favorite?** It is: sparing the favorites comes before any
-  score. Beside a favorite with `max=30`, an ordinary photo may get 28 by 19 on a page of 300. The
-  alternative is not to count a favorite that's already at its limit.
-- **How far should the search go to spare a favorite?** A page break stays within three photos of an
-  even share, so it misses a spread that needs eight photos on the left and one on the right. Trying
-  more breaks would be slower, and would give lopsided spreads.
-- **Is a favorite spared if it's larger by under a billionth?** In choosing which layouts to print,
-  that's a tie, but the printed ones are ranked by their exact areas. So a larger `--top` can bring
-  such a layout to the front. The alternative is a slower search, in exact numbers.
-- **May a name start with a time of day?** It may, as in `16:30 toast 3:2`. The price is that
-  `8:10 was 4:5` is read as a 4:5 photo, where other lines with two proportions are refused.
+- **Which comes first, a photo's line that can't be read or a direction that's refused?** Such a line
+  ranks with a bad N and too few photos, and the earliest is reported. It counts as a photo, so that a
+  slip in it isn't blamed on the group above.
+- **Is `together forever` a direction with a bad N, or a photo with no proportions?** It's refused with
+  its line either way. It's called a direction if the direction's words are followed by just one more,
+  or by a number, as in `new page 2` and `together 3 photos`.
 
 ## Rules that must always hold
 1. Every photo appears once, in story order.
@@ -30,17 +15,49 @@
 4. No photo is enlarged beyond its stated limit.
 5. No photo lies across the fold, or runs off its page.
 6. A layout that makes a favorite the smallest picture ranks below every one that doesn't.
+7. No printed layout breaks a direction, even to spare a favorite.
+8. Directions are refused as impossible only if no sharing of the photos could obey them.
 
 ## Other rules
+- A layout is a page, a spread or a whole album, as `--pages` says. Pages 1 and 2 face each other, then
+  3 and 4, and so on. The fold is a page's edge, and a layout of one page has no fold.
+- The space across the fold is never less than a gap. It's exactly a gap only when the photos fill the
+  width of both pages, and any more is leftover margin.
+- The smallest picture is that of the whole layout, by area. A favorite that ties for smallest counts as
+  the smallest.
+- A limit measures the photo's longer side as printed, in the page's unit.
+- `--decimals` keeps each photo within its limit and on its page, and gives up exact proportions and
+  equal gaps.
+- Sparing the favorites comes before any score, so an ordinary photo is shrunk if that spares one, even
+  one that's at its limit.
+- In a list without directions, a page break stays within three photos of an even share, even where
+  going further would spare a favorite.
+- In choosing which layouts to print, a favorite that's larger by under a billionth ties for smallest.
+  The printed ones are ranked by their exact areas, so a larger `--top` can bring such a layout first.
+- A name may start with a time of day, as in `16:30 toast 3:2`. So `8:10 was 4:5` is a 4:5 photo, where
+  other lines with two proportions are refused.
 - The score is the square root of the product of two geometric means: of each photo's area over its
   ideal area, and of the part of each page that its block of photos fills. A favorite's ideal area,
   and its weight in the mean, is 2.5 times another photo's. A page counts as 0.7 times as full if
   its smallest picture is a favorite, unless it has only favorites.
 - Every page gets a photo.
-- If the search finds nothing, each page gets an even share in a single row, or else a single
-  column, with a score of 0. That's for photos so tiny beside the gaps that the search can't see them.
+- If the search finds nothing, each page gets a single row, or else a single column, with a score of 0.
+  The photos are shared evenly, or as the directions allow. That's for photos so tiny beside the gaps
+  that the search can't see them.
 - A line of the list ends in LF, CR LF, CR or any other Unicode line break, any Unicode space parts
   its words, and byte-order marks are ignored. It's a comment if it starts with `#`, and later in a
   line a comment starts at a `#` that stands alone.
 - A line is refused if the photo's name has proportions, `*`, `max=` or the word `favorite` in it,
   in capitals or not.
+- The directions are `new page`, `new spread`, `together N` and `own page N`. All of them apply, however
+  they overlap. N is written in digits alone, and a line with proportions is always a photo.
+- A page count is allowed if the photos can be shared over that many pages, obeying every direction,
+  whatever their sizes. The nearest allowed count is the larger on a tie.
+- Without `--pages`, the story is cut wherever a direction demands a break. Each piece gets a page for
+  every five photos or part of five, but no more than its groups let it fill. The total is rounded up to
+  even at each `new spread` and at the end, and then the nearest allowed count is used.
+- Directions are refused for the first of these that occurs, at its earliest line: a bad N or too few
+  photos, a break inside a group, a `new spread` that can't follow an even number of pages, and a
+  `--pages` that isn't allowed.
+- With directions, up to six photos get the best of all the layouts that obey, and a layout is found
+  whenever they can be obeyed with few enough photos on each page for one row or one column.
