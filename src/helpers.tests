@@ -1,3 +1,4 @@
+import ./directions { Directive }
 import ./geometry { Direction, Rect }
 import ./measure { Number, Sides }
 import ./photos { Photo }
@@ -60,4 +61,47 @@ pub fn sketch_of(nest: Nest, run: [Photo], canvas: Canvas) -> Frozen<Sketch> {
       }
     }
   })
+}
+
+// A direction to generate. Its numbers are wrapped around to fit the story.
+pub data Wish { kind: directions.Kind, start: u8, extra: Extra }
+pub type Extra = Int where 0 <= it <= 4
+pub type Wishes = List<Wish> where it.size <= 4
+
+pub fn directives_of(wishes: [Wish], photo_count: Size) -> List<Directive> {
+  in_order = wishes.sorted_by(wish => Int(wish.start) % photo_count)
+  List.filled_by(wishes.size, index => {
+    wish = in_order[index]
+    start = Int(wish.start) % photo_count
+    extra = if wish.kind is :together | :own_page { wish.extra % (photo_count - start) } else { 0 }
+    Directive { line_number: start + index + 1, kind: wish.kind, start, end: start + 1 + extra }
+  })
+}
+
+// Goes by each photo's page number, so as to share nothing with the code.
+pub fn obeys(page_sizes: [Size], directives: [Directive]) -> Bool {
+  var page_of = List<Int>()
+  for index, size in page_sizes { page_of.grow_by(size, index + 1) }
+  directives.all(directive => {
+    page = page_of[directive.start]
+    is_first = not page_of[..directive.start].has(page)
+    are_together = page_of[directive.start..directive.end].all(other => other == page)
+    match directive.kind {
+      :new_page => is_first
+      :new_spread => is_first and page % 2 == 1
+      :together => are_together
+      :own_page => are_together and page_sizes[page - 1] == directive.end - directive.start
+    }
+  })
+}
+
+// Lists the sizes of the pages, for each way to share out that many photos.
+pub fn every_sharing(photo_count: Size) -> List<List<Size>> {
+  if photo_count == 0 { return [[]] }
+  var sharings = List<List<Size>>()
+  for last in 1..=photo_count {
+    for earlier in every_sharing(photo_count - last) { sharings.push(earlier + [last]) }
+  }
+
+  sharings
 }

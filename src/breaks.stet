@@ -1,0 +1,111 @@
+// Where the directions let pages break, and how many pages they let the album have.
+import ./directions { Directive, are_obeyed }
+import ./measure { Count }
+
+// What the directions say of a place in the story.
+pub type Break = forbidden | optional | page | spread
+
+pub fn Break.is_demanded(self) -> Bool { self is :page | :spread }
+
+fn break_at(place: Size, directives: [Directive]) -> Break {
+  if directives.any(directive => directive.demands_spread(place)) {
+    :spread
+  } else if directives.any(directive => directive.demands_break(place)) {
+    :page
+  } else if directives.any(directive => directive.forbids_break(place)) {
+    :forbidden
+  } else {
+    :optional
+  }
+}
+
+// The numbers of pages that some photos can fill: all from `least` to `most`, or every other one.
+data Counts { least: Size, most: Size, alternate: Bool }
+
+fn Counts.has(self, count: Int) -> Bool {
+  @least <= count <= @most and (not @alternate or count % 2 == @least % 2)
+}
+
+// Returns the counts with one more photo, which comes after that kind of break. It's none if the
+// photo can't start a spread.
+fn Counts.with_photo(self, before: Break) -> Counts? {
+  match before {
+    :forbidden => self
+    :optional => Counts { least: @least, most: @most + 1, alternate: false }
+    :page => Counts { least: @least + 1, most: @most + 1, alternate: @alternate }
+    :spread => {
+      (least, most) = (@least + @least % 2, @most - @most % 2)
+      if not @has(least) { return none }
+      Counts { least: least + 1, most: most + 1, alternate: true }
+    }
+  }
+}
+
+pub table Problem | message: Str {
+  split_group     | "another direction demands a page break among these photos"
+  odd_pages       | "the photos before this new spread can't fill an even number of pages"
+}
+
+pub data Clash { line_number: Int, problem: Problem }
+
+// Directions that can all be obeyed. `at` has each place in the story, from 0 to its end.
+pub type Breaks {
+  pub readonly directives: List<Directive>,
+  pub readonly at: List<Break>,
+  counts: Counts,
+}
+
+// The directives are in the order of their lines.
+pub fn Breaks.new(directives: [Directive], photo_count: Size) -> Breaks {
+  require photo_count > 0, directives.all(directive => directive.end <= photo_count)
+
+  at = List.filled_by(photo_count + 1, place => break_at(place, directives))
+  for group in directives {
+    for place in group.start + 1..group.end {
+      if group.forbids_break(place) and at[place].is_demanded() {
+        fail Clash { line_number: group.line_number, problem: :split_group }
+      }
+    }
+  }
+
+  var counts = Counts { least: 1, most: 1, alternate: false }
+  for place in 1..photo_count {
+    counts = counts.with_photo(at[place]) else {
+      spread = directives.first_where(directive => directive.demands_spread(place))
+        else panic("a direction put the spread there")
+      fail Clash { line_number: spread.line_number, problem: :odd_pages }
+    }
+  }
+
+  Breaks { directives, at, counts }
+}
+
+pub fn Breaks.photo_count(self) -> Size { @at.size - 1 }
+
+// Says whether the photos can be shared over so many pages, whatever their sizes.
+pub fn Breaks.allows(self, page_count: Int) -> Bool { @counts.has(page_count) }
+
+// Of two allowed counts that are as near, it returns the larger.
+pub fn Breaks.nearest_allowed(self, page_count: Int) -> Count {
+  within = page_count.clamp(@counts.least, @counts.most)
+  if @allows(within) { within } else { within + 1 }
+}
+
+const photos_per_page = 5
+
+// How many pages the album has if she doesn't say.
+pub fn Breaks.usual_page_count(self) -> Count {
+  var total = 0, piece_start = 0, most_pages = 0
+  for place in 1..@at.size {
+    is_end = place == @photo_count()
+    if @at[place] is not :forbidden { most_pages += 1 }
+    if not (is_end or @at[place].is_demanded()) { continue }
+
+    total += min((place - piece_start).ceil_div(photos_per_page), most_pages)
+    if is_end or @at[place] is :spread { total = total.round_up(2) }
+    piece_start = place
+    most_pages = 0
+  }
+
+  @nearest_allowed(total)
+}

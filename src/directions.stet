@@ -1,0 +1,54 @@
+// What the photographer may say about where pages begin. The list calls these directions, and the
+// code calls them directives, since a Direction is a row or a column.
+//
+// A place in the story is the number of photos before it. A sharing lists the place where each page
+// starts, and then the story's end, so [0, 2, 5] has two photos on page 1 and three on page 2.
+
+pub type Kind = new_page | new_spread | together | own_page
+
+// It's about the photos from `start` up to, but not including, `end`.
+pub data Directive { line_number: Int, kind: Kind, start: Size, end: Size } where start < end
+
+// Says that every photo has a page, and that no page is blank.
+pub spec fn is_sharing(starts: [Size], photo_count: Int) -> Bool {
+  starts.size >= 1
+    and starts[0] == 0
+    and starts[starts.size - 1] == photo_count
+    and every j in 0..starts.size {
+      every i in 0..j { starts[i] < starts[j] }
+    }
+}
+
+// These are the ticket's words, for the claims to go by. Pages are counted from 0 here.
+pub spec fn Directive.is_obeyed_by(self, starts: [Size]) -> Bool {
+  any page in 0..starts.size - 1 {
+    (first, next) = (starts[page], starts[page + 1])
+    match @kind {
+      :new_page => first == @start
+      :new_spread => first == @start and (page + 1) % 2 == 1
+      :together => first <= @start and @end <= next
+      :own_page => first == @start and @end == next
+    }
+  }
+}
+
+pub spec fn are_obeyed(directives: [Directive], starts: [Size], photo_count: Int) -> Bool {
+  is_sharing(starts, photo_count)
+    and every directive in directives { directive.is_obeyed_by(starts) }
+}
+
+pub fn Directive.demands_break(self, place: Size) -> Bool {
+  match @kind {
+    :new_page | :new_spread => place == @start
+    :together => false
+    :own_page => place == @start or place == @end
+  }
+}
+
+pub fn Directive.demands_spread(self, place: Size) -> Bool {
+  @kind is :new_spread and place == @start
+}
+
+pub fn Directive.forbids_break(self, place: Size) -> Bool {
+  @kind is :together | :own_page and @start < place < @end
+}
