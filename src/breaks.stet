@@ -82,6 +82,26 @@ pub fn Breaks.new(directives: [Directive], photo_count: Size) -> Breaks {
 
 pub fn Breaks.photo_count(self) -> Size { @at.size - 1 }
 
+// Says whether a page may start at that place, after so many pages.
+pub fn Breaks.can_start(self, place: Size, pages_before: Int) -> Bool {
+  match @at[place] {
+    :forbidden => false
+    :optional | :page => true
+    :spread => pages_before % 2 == 0
+  }
+}
+
+// For each place, returns the earliest start of a page that ends there.
+pub fn Breaks.earliest_starts(self) -> List<Size> {
+  var starts = List<Size>(), demanded: Size = 0
+  for place, kind in @at {
+    starts.push(demanded)
+    if kind.is_demanded() { demanded = place }
+  }
+
+  starts
+}
+
 // Says whether the photos can be shared over so many pages, whatever their sizes.
 pub fn Breaks.allows(self, page_count: Int) -> Bool { @counts.has(page_count) }
 

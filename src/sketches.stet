@@ -162,6 +162,13 @@ pub fn Canvas.estimate(self, outline: Outline, area: F64) -> F64 {
   @size_score(outline, area) + @fill_score(area)
 }
 
+// Guesses the score of a page before its photos are nested, but for a term that adds up to the same
+// in every album. `reach` is the sum of the areas that they could each have alone.
+pub fn Canvas.guess(self, weight: F64, reach: F64) -> F64 {
+  area = min(reach, @width * @height)
+  weight * (area / @share(weight)).ln() / @weight + @fill_score(area)
+}
+
 // Rates a sketch as a whole page, from the real sizes of its photos.
 pub fn Canvas.rate(self, sketch: Sketch) -> Rating {
   sizes = @rate_photos(sketch, sketch.outline.max_height)

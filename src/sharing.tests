@@ -1,0 +1,55 @@
+import ./album { Album }
+import ./directions { Directive }
+import ./helpers { Sample, Wishes, directives_of, every_sharing, obeys, story_of }
+import ./measure { Sides }
+
+type Few = List<Sample> where 1 <= it.size <= 9
+
+fn guess_sizes(
+  story: [Photo],
+  directives: [Directive],
+  page_count: Count,
+  most: Size,
+) -> List<Size>? {
+  book = Album { page: Sides { width: 300, height: 300 }, page_count, gap: 4 }
+  guesser = Guesser(story, Canvas(story, book))
+  starts = try best_guess(Breaks(directives, story.size), page_count, most, guesser)
+  List.filled_by(page_count, page => starts[page + 1] - starts[page])
+}
+
+test "a sharing is found whenever one obeys with few enough photos on a page" (
+  samples: Few,
+  wishes: Wishes,
+) {
+  story = story_of(samples)
+  directives = directives_of(wishes, story.size)
+  obeying = every_sharing(story.size).filter(sizes => obeys(sizes, directives))
+  if obeying.is_empty() { return }
+
+  for page_count in 1..=story.size {
+    for most in 1..=story.size {
+      fitting =
+        obeying.filter(sizes => sizes.size == page_count and sizes.all(size => size <= most))
+      match guess_sizes(story, directives, page_count, most) {
+        some(sizes) => expect fitting.has(sizes)
+        none => expect fitting.is_empty()
+      }
+    }
+  }
+}
+
+fn new_page(start: Size) -> Directive {
+  Directive { line_number: start + 1, kind: :new_page, start, end: start + 1 }
+}
+
+test "unequal scenes get pages by their sizes" {
+  story = photos.read_list("3:2\n".repeat(47))
+  expect guess_sizes(story, [new_page(1), new_page(2), new_page(42)], 11, 47)
+    == [1, 1, 5, 5, 5, 5, 5, 5, 5, 5, 5]
+}
+
+test "a scene of favorites gets more of the pages, and one of small photos gets fewer" {
+  (first, sizes) = each(("3:2 favorite", [3, 3, 3, 3, 6, 6]), ("3:2 max=40", [12, 3, 3, 2, 2, 2]))
+  story = photos.read_list("{first}\n".repeat(12) + "3:2\n".repeat(12))
+  expect guess_sizes(story, [new_page(12)], 6, 24)?.sorted() == sizes.sorted()
+}
