@@ -78,6 +78,23 @@ pub fn Album.has_room(self) -> Bool {
   @frame(@side(0)).size.has_area()
 }
 
+// Returns the most of so many photos that one row or one column has room for.
+pub fn Album.longest_strip(self, photo_count: Size) -> Size {
+  require @has_room()
+  claim every count in 1..=photo_count {
+    (count <= result) == (@fits_strip(:row, count) or @fits_strip(:column, count))
+  }
+
+  frame = @frame(@side(0)).size
+  gap = frame.scale.mul_int(@gap.units)
+  for count in 1..photo_count {
+    gaps = gap.mul_int(count)
+    if gaps.compare(frame.width) >= 0 and gaps.compare(frame.height) >= 0 { return count }
+  }
+
+  photo_count
+}
+
 pub proof fn contents_have_place(album: Album, side: Side, frame: Rect, inner: Rect) {
   require album.has_place_for(frame, side), frame.holds(inner)
   claim album.has_place_for(inner, side)

@@ -24,3 +24,9 @@ test "margins or a gap may leave no room" {
   expect not Album { ..spread, margin: 100 }.has_room()
   expect not Album { ..spread, gap: 600 }.has_room()
 }
+
+test "the longest strip goes the longer way, and needs some room besides its gaps" {
+  expect spread.longest_strip(1000) == 60
+  expect Album { ..spread, page: Sides { width: 20, height: 50 } }.longest_strip(1000) == 10
+  expect Album { ..spread, gap: 0 }.longest_strip(1000) == 1000
+}

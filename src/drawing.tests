@@ -1,10 +1,9 @@
 import ./helpers { Sample, story_of }
 import ./measure { Number, Sides }
-import ./search
 import ./photos
 
 fn best_drawn(list: Str, book: Album) -> Text {
-  draw(search.best_layouts(photos.read_list(list), book, 1)[0].pages, book)
+  draw(helpers.undirected(photos.read_list(list), book, 1)[0].pages, book)
 }
 
 test "a spread shows its fold, its favorites, its gaps and its margins" {
@@ -37,7 +36,7 @@ test "each photo's label is shown once and in place, on any page" (
   book = Album { page, page_count: 2, gap: Number(gap) }
   if not book.has_room() { return }
 
-  for layout in search.best_layouts(story, book, 2) {
+  for layout in helpers.undirected(story, book, 2) {
     expect_boxes_in_place(layout.pages, book)
     text = draw(layout.pages, book).bytes
       .map(byte => if byte.is_digit() or byte == '*' { byte } else { ' ' })
@@ -138,14 +137,14 @@ test "each box is whole, and within a cell of its photo's edges" (samples: Some,
     margin: Number(format.margin),
   }
 
-  for layout in search.best_layouts(story_of(samples), book, 2) {
+  for layout in helpers.undirected(story_of(samples), book, 2) {
     expect_boxes_in_place(layout.pages, book)
   }
 }
 
 test "a crowded page is drawn larger, with its boxes in place" {
   book = Album { page: Sides { width: 300, height: 200 }, page_count: 1, gap: 3 }
-  pages = search.best_layouts(photos.read_list("3:2\n2:3\n1:1 *\n".repeat(8)), book, 1)[0].pages
+  pages = helpers.undirected(photos.read_list("3:2\n2:3\n1:1 *\n".repeat(8)), book, 1)[0].pages
   expect_boxes_in_place(pages, book)
   expect grid_of(draw(pages, book), 0)[0].size > page_columns
 }

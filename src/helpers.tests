@@ -1,7 +1,11 @@
+import ./album { Album }
+import ./breaks { Breaks }
 import ./directions { Directive }
 import ./geometry { Direction, Rect }
-import ./measure { Number, Sides }
+import ./layouts { Layout }
+import ./measure { Count, Number, Sides }
 import ./photos { Photo }
+import ./search
 import ./sketches { Canvas, Sketch }
 import ./solver { Nest }
 
@@ -61,6 +65,10 @@ pub fn sketch_of(nest: Nest, run: [Photo], canvas: Canvas) -> Frozen<Sketch> {
       }
     }
   })
+}
+
+pub fn undirected(story: [Photo], book: Album, wanted: Count) -> List<Layout> {
+  search.best_layouts(story, Breaks([], story.size), book, wanted)
 }
 
 // A direction to generate. Its numbers are wrapped around to fit the story.

@@ -28,6 +28,16 @@ pub fn Plan.of_strips(direction: Direction, photo_count: Size, book: Album) -> P
   Plan { pages, score: 0 }
 }
 
+// The same, for pages that start at those places.
+pub fn Plan.of_strips_at(direction: Direction, starts: [Size]) -> Plan {
+  pages = List.filled_by(starts.size - 1, index => {
+    count = starts[index + 1] - starts[index]
+    PagePlan { count, nest: Nest.strip(direction, count) }
+  })
+
+  Plan { pages, score: 0 }
+}
+
 pub spec fn Plan.has_strips_that_fit(self, direction: Direction, book: Album) -> Bool {
   every page in @pages {
     page.nest.is_strip(direction) and book.fits_strip(direction, page.count)

@@ -3,6 +3,7 @@ import cli
 import io
 import system
 import ./album { Album }
+import ./breaks { Breaks }
 import ./layouts
 import ./measure { Count, Sides, Spacing }
 import ./photos { Photo }
@@ -78,13 +79,14 @@ fn run(options: Options) -> Text {
 
   // Nothing is rounded unless that was asked for, and layouts that were found are never withheld.
   claim before report.describe(_, _, decimals) { decimals == options.decimals }
-  claim after search.best_layouts(_, _, _) returned found {
+  claim after search.best_layouts(_, _, _, _) returned found {
     found.is_empty() or report.describe(found, _, _) called
   }
 
   story = read_story(options.file)
   book = album_for(story.size, options)
-  ranked = search.best_layouts(story, book, options.top)
+  breaks = Breaks([], story.size) catch _ { panic("it takes directions to clash") }
+  ranked = search.best_layouts(story, breaks, book, options.top)
   if ranked.is_empty() {
     fail Refusal { exit_code: 1, message: "found no layout; try a smaller gap or more pages" }
   }

@@ -1,15 +1,17 @@
 // Shares the story out over the pages, and finds the best layouts of the whole album.
 import parallel
 import ./album { Album }
+import ./breaks { Breaks }
 import ./drafts { Contenders, Draft }
 import ./geometry { Direction }
 import ./layouts { Layout, PagePlan, Plan }
 import ./nesting { Nester, Run }
 import ./measure { Count }
 import ./photos { Photo }
+import ./sharing { Guesser }
 import ./sketches { Canvas }
 
-// How many photos a page break may move from where an even share would put it.
+// Without directions, how many photos a page break may move from where an even share would put it.
 const break_leeway = 3
 
 // Returns how many photos may come before a page, so that every page has at least one.
@@ -22,32 +24,37 @@ fn starts(page: Int, page_count: Int, photo_count: Size) -> List<Size> {
   List.filled_by(highest - lowest + 1, index => lowest + index)
 }
 
-// Returns the contenders for each run of photos that a page might get.
-fn page_options(
-  page: Int,
-  story: [Photo],
-  book: Album,
-  canvas: Canvas,
-  wanted: Count,
-) -> List<(Run, Contenders)> {
-  var nester = Nester(story, canvas), options = List<(Run, Contenders)>()
-  for start in starts(page, book.page_count, story.size) {
-    for end in starts(page + 1, book.page_count, story.size) {
-      if end <= start { continue }
-      run = Run { start, end }
-      pages = nester.pages(run, wanted).map(sketch => Draft.of_page(sketch, canvas))
-      options.push((run, Contenders(pages, wanted)))
-    }
-  }
-
-  options
+fn even_runs(page_count: Count, photo_count: Size) -> List<List<Run>> {
+  List.filled_by(page_count, page => {
+    ends = starts(page + 1, page_count, photo_count)
+    starts(page, page_count, photo_count).flat_map(start => {
+      ends.filter(end => start < end).map(end => Run { start, end })
+    })
+  })
 }
 
-fn album_options(story: [Photo], book: Album, wanted: Count) -> List<drafts.Options> {
+fn nest_runs(runs: [Run], story: [Photo], canvas: Canvas, wanted: Count) -> drafts.Options {
+  var nester = Nester(story, canvas)
+  runs.map(run => {
+    pages = nester.pages(run, wanted).map(sketch => Draft.of_page(sketch, canvas))
+    (run, Contenders(pages, wanted))
+  })
+}
+
+// Returns the contenders for each run of photos that each page might get.
+fn album_options(
+  runs: [List<Run>],
+  story: [Photo],
+  book: Album,
+  wanted: Count,
+) -> List<drafts.Options> {
+  // A run is only nested for the first page that might get it.
+  var seen = Set<Run>()
+  batches = runs.map(of_page => of_page.filter(run => seen.add(run)))
   canvas = Canvas(story, book)
-  proposed =
-    parallel.filled_by(book.page_count, page => page_options(page, story, book, canvas, wanted))
-  drafts.without_needless_safety(proposed, wanted)
+  nested = parallel.map(batches, batch => nest_runs(batch, story, canvas, wanted))
+  by_run = Map.of_pairs(drafts.without_needless_safety(nested, wanted).flat_map(batch => batch))
+  runs.map(of_page => of_page.map(run => (run, by_run[run])))
 }
 
 fn plan_of(whole: Frozen<Draft>) -> Plan {
@@ -66,36 +73,61 @@ fn plan_of(whole: Frozen<Draft>) -> Plan {
 }
 
 // Returns up to `wanted` layouts, the best first.
-pub fn best_layouts(story: [Photo], book: Album, wanted: Count) -> List<Layout> {
+pub fn best_layouts(story: [Photo], breaks: Breaks, book: Album, wanted: Count) -> List<Layout> {
   require book.page_count <= story.size, book.has_room()
+  require breaks.photo_count() == story.size, breaks.allows(book.page_count)
   claim every layout in result { layout.lays_out(story, book) and layout.keeps_off_fold(book) }
   claim layouts.is_ranked(result) and result.size <= wanted
   claim every direction: Direction {
-    if book.fits_strip(direction, story.size.ceil_div(book.page_count)) { not result.is_empty() }
+    if breaks.directives.is_empty()
+        and book.fits_strip(direction, story.size.ceil_div(book.page_count)) {
+      not result.is_empty()
+    }
+  }
+
+  guide = if breaks.directives.is_empty() { none } else { guide_for(story, breaks, book) }
+  runs = match guide {
+    some(starts) => sharing.runs_near(starts, breaks)
+    none => even_runs(book.page_count, story.size)
   }
 
   var found = List<Layout>()
-  for plan in best_plans(story, book, wanted) {
+  for plan in best_plans(runs, story, book, wanted) {
     if plan.solve(story, book) is some(layout) { found.push(layout) }
   }
 
-  if found.is_empty() and last_resort(story, book) is some(layout) { found.push(layout) }
+  if found.is_empty() and last_resort(story, guide, book) is some(layout) { found.push(layout) }
 
   layouts.rank(edit found)
   found
 }
 
 // Rounding can hide every layout from the search, if a photo has to be a speck beside the gaps.
-fn last_resort(story: [Photo], book: Album) -> Layout? {
-  rows = Plan.of_strips(:row, story.size, book)
-  columns = Plan.of_strips(:column, story.size, book)
-  rows.solve(story, book) else columns.solve(story, book)
+fn last_resort(story: [Photo], guide: List<Size>?, book: Album) -> Layout? {
+  strips(:row, story, guide, book) else strips(:column, story, guide, book)
 }
 
-fn best_plans(story: [Photo], book: Album, wanted: Count) -> List<Plan> {
+fn strips(direction: Direction, story: [Photo], guide: List<Size>?, book: Album) -> Layout? {
+  plan = match guide {
+    some(starts) => Plan.of_strips_at(direction, starts)
+    none => Plan.of_strips(direction, story.size, book)
+  }
+
+  plan.solve(story, book)
+}
+
+// Prefers a sharing whose pages could each be one row or column, since that's sure to fit.
+fn guide_for(story: [Photo], breaks: Breaks, book: Album) -> List<Size> {
+  guesser = Guesser(story, Canvas(story, book))
+  sharing.best_guess(breaks, book.page_count, book.longest_strip(story.size), guesser)
+    else sharing.best_guess(breaks, book.page_count, story.size, guesser)
+    else panic("the page count is allowed")
+}
+
+fn best_plans(runs: [List<Run>], story: [Photo], book: Album, wanted: Count) -> List<Plan> {
   claim result.size <= wanted
 
-  options = album_options(story, book, wanted)
+  options = album_options(runs, story, book, wanted)
   first_page = Map.of(options[0], ((run, pages)) => (run.end, pages))
   drafts.best_albums(first_page, options[1..], story.size, wanted).map(plan_of)
 }

@@ -1,4 +1,7 @@
-import ./helpers { Sample, every_nest, story_of }
+import ./directions { Directive }
+import ./helpers {
+  Sample, Wishes, directives_of, every_nest, every_sharing, obeys, story_of, undirected,
+}
 import ./measure { Number, Sides }
 import ./solver { Page }
 
@@ -63,13 +66,14 @@ fn plain_score(layout: Layout, book: Album) -> F64 {
   (sizes * fill).sqrt()
 }
 
-fn expect_best_of_all(story: [Photo], book: Album) {
+fn expect_best_of_all(story: [Photo], book: Album, directives: [Directive] = []) {
   all = every_plan(story.size, book.page_count)
+    .filter(plan => obeys(plan.map(page => page.count), directives))
     .filter_map(plan => Plan { pages: plan, score: 0 }.solve(story, book))
     .map(layout => (layout.favorite_is_smallest, plain_score(layout, book)))
     .sorted_by(((is_smallest, score)) => (is_smallest, -score))
 
-  found = best_layouts(story, book, 4)
+  found = best_layouts(story, Breaks(directives, story.size), book, 4)
   expect found.size == min(all.size, 4)
   for index, layout in found {
     expect layout.favorite_is_smallest == all[index].0
@@ -119,7 +123,7 @@ fn has_even_gaps(page: Page, gap: Number) -> Bool {
 test "edges line up, with exactly a gap between neighbors" (samples: Many, pages: Pages, gap: Gap) {
   story = story_of(samples)
   book = album_of(story, pages, gap)
-  found = best_layouts(story, book, 2)
+  found = undirected(story, book, 2)
   expect found.all(layout => layout.pages.all(page => has_even_gaps(page, book.gap)))
 
   // If the gaps of a single row fit, then the search finds a layout without its last resort.
@@ -128,7 +132,7 @@ test "edges line up, with exactly a gap between neighbors" (samples: Many, pages
 
 test "a worse page is chosen if it keeps a favorite on another from being the smallest" {
   story = photos.read_list("1:1 favorite max=70\n" + "3:2\n".repeat(7))
-  found = best_layouts(story, album_of(story, 3, 4), 1)
+  found = undirected(story, album_of(story, 3, 4), 1)
   expect found.map(layout => layout.favorite_is_smallest) == [false]
 }
 
@@ -140,7 +144,7 @@ test "a crowded page keeps a poor nesting whose tiny photo spares a favorite on 
   )
   story = photos.read_list(list.replace(",", "\n"))
   book = Album { page: Sides { width: 300, height: 300 }, page_count: 2, gap: Number(gap) }
-  expect best_layouts(story, book, 1).map(layout => layout.favorite_is_smallest) == [false]
+  expect undirected(story, book, 1).map(layout => layout.favorite_is_smallest) == [false]
 }
 
 test "of the pages that would spare every favorite, only the best are joined" (
@@ -148,7 +152,8 @@ test "of the pages that would spare every favorite, only the best are joined" (
   gap: Gap,
 ) {
   story = story_of(samples)
-  runs = album_options(story, album_of(story, 3, gap), 2).flat_map(options => options)
+  runs = album_options(even_runs(3, story.size), story, album_of(story, 3, gap), 2)
+    .flat_map(options => options)
   favorites = runs.flat_map(((_, pages)) => pages.drafts).filter(page => page.safety < 0)
   for (_, pages) in runs {
     expect pages.drafts.count(page => favorites.all(other => page.safety > -other.safety)) <= 2
@@ -162,11 +167,68 @@ test "a page break is within three photos of an even share, and leaves each page
 
 test "nothing is found if the gap is wider than the page" {
   story = photos.read_list("3:2\n3:2")
-  expect best_layouts(story, Album { ..album_of(story, 1, 0), gap: 300 }, 3).is_empty()
+  expect undirected(story, Album { ..album_of(story, 1, 0), gap: 300 }, 3).is_empty()
 }
 
 test "a column is found even if its photos are too small for floats to tell from the gaps" {
   story = photos.read_list("3:2 max=0.000001\n3:2")
   book = Album { page: Sides { width: 3000, height: 9000 }, page_count: 1, gap: 5000 }
-  expect best_layouts(story, book, 3).size == 1
+  expect undirected(story, book, 3).size == 1
+}
+
+type UpToSix = List<Sample> where 1 <= it.size <= 6
+
+test "six photos get the best of all the layouts that obey" (
+  samples: UpToSix,
+  wishes: Wishes,
+  pages: Pages,
+  gap: Gap,
+) {
+  story = story_of(samples)
+  directives = directives_of(wishes, story.size)
+  breaks = Breaks(directives, story.size) catch _ { return }
+  book = Album { ..album_of(story, 1, gap), page_count: breaks.nearest_allowed(pages) }
+  expect_best_of_all(story, book, directives)
+}
+
+fn page_sizes(layout: Layout) -> List<Size> { layout.pages.map(page => page.pictures.size) }
+
+test "longer albums obey the directions" (samples: Many, wishes: Wishes, pages: Pages) {
+  story = story_of(samples)
+  directives = directives_of(wishes, story.size)
+  breaks = Breaks(directives, story.size) catch _ { return }
+  book = Album { ..album_of(story, 1, 4), page_count: breaks.nearest_allowed(2 * pages) }
+  found = best_layouts(story, breaks, book, 5)
+  expect not found.is_empty()
+  expect found.all(layout => layout.score > 0 and obeys(page_sizes(layout), directives))
+}
+
+test "a layout is found whenever the directions can be obeyed in rows or columns" (
+  samples: Longer,
+  wishes: Wishes,
+  pages: Pages,
+) {
+  // Specks hide most layouts from the search, which leaves them to the last resort.
+  are_specks = each(false, true)
+  story = story_of(samples)
+    .map(photo => if are_specks { Photo { ..photo, limit: 0.000001 } } else { photo })
+  directives = directives_of(wishes, story.size)
+  breaks = Breaks(directives, story.size) catch _ { return }
+  page = each(Sides { width: 18000, height: 3000 }, Sides { width: 3000, height: 15000 })
+  book = Album { page, page_count: breaks.nearest_allowed(pages + 1), gap: 5000 }
+  most = if page.width > page.height { 4 } else { 3 }
+  can_fit = every_sharing(story.size).any(sizes => {
+    sizes.size == book.page_count and sizes.all(size => size <= most) and obeys(sizes, directives)
+  })
+
+  found = best_layouts(story, breaks, book, 1)
+  expect found.size == if can_fit { 1 } else { 0 }
+  expect found.all(layout => obeys(page_sizes(layout), directives))
+}
+
+test "a group that's too long for a row or a column gets a grid" {
+  story = photos.read_list("1:1\n".repeat(5))
+  breaks = Breaks([Directive { line_number: 1, kind: :together, start: 0, end: 4 }], 5)
+  book = Album { page: Sides { width: 300, height: 300 }, page_count: 2, gap: 150 }
+  expect best_layouts(story, breaks, book, 1).map(page_sizes) == [[4, 1]]
 }

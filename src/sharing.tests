@@ -53,3 +53,32 @@ test "a scene of favorites gets more of the pages, and one of small photos gets 
   story = photos.read_list("{first}\n".repeat(12) + "3:2\n".repeat(12))
   expect guess_sizes(story, [new_page(12)], 6, 24)?.sorted() == sizes.sorted()
 }
+
+// Returns the page sizes of each chain of runs from `start` on.
+fn every_chain(pages: [List<Run>], start: Size) -> List<List<Size>> {
+  runs = pages.first() else return [[]]
+  runs.filter(run => run.start == start).flat_map(run => {
+    size: List<Size> = [run.end - run.start]
+    every_chain(pages[1..], run.end).map(later => size + later)
+  })
+}
+
+type UpToSix = Int where 1 <= it <= 6
+
+test "six photos are tried in every sharing that obeys, whatever the guide" (
+  photo_count: UpToSix,
+  wishes: Wishes,
+) {
+  directives = directives_of(wishes, photo_count)
+  obeying = every_sharing(photo_count).filter(sizes => obeys(sizes, directives))
+  for sizes in obeying {
+    guide: List<Size> = List.filled_by(sizes.size + 1, page => sizes[..page].sum())
+    chains = every_chain(runs_near(guide, Breaks(directives, photo_count)), 0)
+    expect chains.sorted() == obeying.filter(other => other.size == sizes.size).sorted()
+  }
+}
+
+test "a scene may gain or lose a page" {
+  pages = runs_near([0, 5, 10, 15, 20], Breaks([new_page(10)], 20))
+  expect pages.map(runs => runs.any(run => run.end == 10)) == [true, true, true, false]
+}
