@@ -4,7 +4,12 @@
 // A place in the story is the number of photos before it. A sharing lists the place where each page
 // starts, and then the story's end, so [0, 2, 5] has two photos on page 1 and three on page 2.
 
-pub type Kind = new_page | new_spread | together | own_page
+pub table Kind | words: Str {
+  new_page     | "new page"
+  new_spread   | "new spread"
+  together     | "together"
+  own_page     | "own page"
+}
 
 // It's about the photos from `start` up to, but not including, `end`.
 pub data Directive { line_number: Int, kind: Kind, start: Size, end: Size } where start < end

@@ -11,7 +11,7 @@ type Small = Int where 1 <= it <= 6
 type Pages = List<[Choice; 3]> where 1 <= it.size <= 7
 
 fn draft_of(choice: Choice) -> Draft {
-  story = photos.read_list("1:1")
+  story = photos.read_list("1:1").story
   book = Album { page: Sides { width: 1, height: 1 }, page_count: 1, gap: 0 }
   favorite = choice.favorite.map(area => F64(area)) else F64.infinity()
   Draft {

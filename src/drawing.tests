@@ -3,7 +3,7 @@ import ./measure { Number, Sides }
 import ./photos
 
 fn best_drawn(list: Str, book: Album) -> Text {
-  draw(helpers.undirected(photos.read_list(list), book, 1)[0].pages, book)
+  draw(helpers.undirected(photos.read_list(list).story, book, 1)[0].pages, book)
 }
 
 test "a spread shows its fold, its favorites, its gaps and its margins" {
@@ -144,7 +144,8 @@ test "each box is whole, and within a cell of its photo's edges" (samples: Some,
 
 test "a crowded page is drawn larger, with its boxes in place" {
   book = Album { page: Sides { width: 300, height: 200 }, page_count: 1, gap: 3 }
-  pages = helpers.undirected(photos.read_list("3:2\n2:3\n1:1 *\n".repeat(8)), book, 1)[0].pages
+  pages =
+    helpers.undirected(photos.read_list("3:2\n2:3\n1:1 *\n".repeat(8)).story, book, 1)[0].pages
   expect_boxes_in_place(pages, book)
   expect grid_of(draw(pages, book), 0)[0].size > page_columns
 }

@@ -7,7 +7,7 @@ const spread = Album { page: Sides { width: 100, height: 100 }, page_count: 2, g
 fn facing(list: Str, score: Size = 0) -> Layout {
   alone = PagePlan { count: 1, nest: :photo }
   plan = Plan { pages: [alone, alone], score }
-  plan.solve(photos.read_list(list), spread) else panic("one photo always fits")
+  plan.solve(photos.read_list(list).story, spread) else panic("one photo always fits")
 }
 
 test "photos that fill facing pages are one gap apart" {

@@ -6,25 +6,29 @@ import ./album { Album }
 import ./breaks { Breaks }
 import ./layouts
 import ./measure { Count, Sides, Spacing }
-import ./photos { Photo }
+import ./photos { Listing }
 import ./report
 import ./search
-
-const photos_per_spread = 10
 
 // Lays photos out on album pages, in rows and columns with even gaps, without cropping any.
 //
 // FILE, or standard input, has a line for each photo, in story order:
 //   [NAME] WIDTH:HEIGHT [favorite] [max=LONGER_SIDE]
 //
+// A line before a photo may say where pages begin:
+//   new page      the next photo is the first on its page
+//   new spread    the next photo is the first on an odd page
+//   together N    the next N photos are on one page
+//   own page [N]  the next N photos, or one, have a page to themselves
+//
 // Give every length in the same unit, such as millimeters.
 data Options {
   file: cli.FileOrDash?,
-  page: Sides,                 // the size of one page, such as 300x200
-  gap: Spacing,                // the space between photos
-  margin: Spacing?,            // the least space at a page's edges (0 by default)
-  pages: Count?,               // how many pages to fill (two for every ten photos by default)
-  top: Count = 3,              // how many layouts to print
+  page: Sides,  // the size of one page, such as 300x200
+  gap: Spacing,  // the space between photos
+  margin: Spacing?,  // the least space at a page's edges (0 by default)
+  pages: Count?,  // how many pages to fill (about one for every five photos by default)
+  top: Count = 3,  // how many layouts to print
   decimals: report.Decimals?,  // round to this many places, instead of printing exact fractions
 }
 
@@ -34,22 +38,38 @@ Options is cli.Cli {
 
 type Refusal { exit_code: u8 = 2, message: Text }
 
-fn read_story(file: cli.FileOrDash?) -> List<Photo> {
-  input = io.reader_or_stdin(file?.path()).read_all() catch e { fail Refusal { message: "{e}" } }
-  text = input.utf8() else fail Refusal { message: "the list of photos isn't UTF-8" }
-  story = photos.read_list(text) catch e {
-    fail Refusal { message: "line {e.line_number}: {e.problem.message}" }
-  }
-
-  if story.is_empty() { fail Refusal { message: "the list has no photos" } }
-
-  story
+fn refuse_line(line_number: Int, message: Str) -> Refusal {
+  Refusal { message: "line {line_number}: {message}" }
 }
 
-fn album_for(photo_count: Size, options: Options) -> Album {
-  page_count = options.pages else min(2 * photo_count.ceil_div(photos_per_spread), photo_count)
-  if page_count > photo_count { fail Refusal { message: "there are more pages than photos" } }
+fn read_listing(file: cli.FileOrDash?) -> Listing {
+  input = io.reader_or_stdin(file?.path()).read_all() catch e { fail Refusal { message: "{e}" } }
+  text = input.utf8() else fail Refusal { message: "the list of photos isn't UTF-8" }
+  listing = photos.read_list(text) catch e { fail refuse_line(e.line_number, e.problem.message) }
+  if listing.story.is_empty() { fail Refusal { message: "the list has no photos" } }
 
+  listing
+}
+
+fn breaks_in(listing: Listing) -> Breaks {
+  Breaks(listing.directives, listing.story.size) catch e {
+    fail refuse_line(e.line_number, e.problem.message)
+  }
+}
+
+fn page_count_for(breaks: Breaks, asked: Count?) -> Count {
+  count = asked else return breaks.usual_page_count()
+  if breaks.allows(count) { return count }
+  if breaks.directives.is_empty() { fail Refusal { message: "there are more pages than photos" } }
+
+  advice = "try --pages {breaks.nearest_allowed(count)}"
+  fail Refusal {
+    message: "the directions can't be obeyed on {count.with_noun("page", "pages")}; {advice}",
+  }
+}
+
+fn album_for(breaks: Breaks, options: Options) -> Album {
+  page_count = page_count_for(breaks, options.pages)
   book = Album { page: options.page, page_count, gap: options.gap, margin: options.margin else 0 }
   if not book.has_room() {
     fail Refusal { message: "the margin or the gap takes up the whole page" }
@@ -72,8 +92,10 @@ fn run(options: Options) -> Text {
   }
 
   claim before report.describe(ranked, book, _) {
-    any read_story(_) returned story {
-      every layout in ranked { layout.lays_out(story, book) and layout.keeps_off_fold(book) }
+    any read_listing(_) returned listing {
+      every layout in ranked {
+        layout.lays_out(listing.story, book) and layout.keeps_off_fold(book)
+      }
     }
   }
 
@@ -83,10 +105,10 @@ fn run(options: Options) -> Text {
     found.is_empty() or report.describe(found, _, _) called
   }
 
-  story = read_story(options.file)
-  book = album_for(story.size, options)
-  breaks = Breaks([], story.size) catch _ { panic("it takes directions to clash") }
-  ranked = search.best_layouts(story, breaks, book, options.top)
+  listing = read_listing(options.file)
+  breaks = breaks_in(listing)
+  book = album_for(breaks, options)
+  ranked = search.best_layouts(listing.story, breaks, book, options.top)
   if ranked.is_empty() {
     fail Refusal { exit_code: 1, message: "found no layout; try a smaller gap or more pages" }
   }

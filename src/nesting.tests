@@ -22,7 +22,7 @@ test "no nesting of a fuller page is proposed twice" (samples: [Sample; 7]) {
 
 test "square photos find their grid on a square page" {
   across = each(2, 3, 4, 5, 7)
-  story = photos.read_list("1:1\n".repeat(across * across))
+  story = photos.read_list("1:1\n".repeat(across * across)).story
   canvas = Canvas(story, square)
   var nester = Nester(story, canvas)
   pages = nester.pages(Run { start: 0, end: story.size }, 1)
@@ -34,7 +34,7 @@ test "square photos find their grid on a square page" {
 }
 
 test "a long run can be a single row" {
-  story = photos.read_list("1:1\n".repeat(30))
+  story = photos.read_list("1:1\n".repeat(30)).story
   canvas = Canvas(story, Album { page: Sides { width: 329, height: 10 }, page_count: 1, gap: 1 })
   var nester = Nester(story, canvas)
   pages = nester.pages(Run { start: 0, end: 30 }, 1)

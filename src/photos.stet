@@ -1,6 +1,8 @@
-// The list of photos, which has a line such as "first kiss 3:2 favorite max=250" for each.
+// The list of photos, which has a line such as "first kiss 3:2 favorite max=250" for each, and
+// directions such as "new page" between them.
 import unicode
-import ./measure { Positive, Sides }
+import ./directions { Directive, Kind }
+import ./measure { Count, Positive, Sides }
 
 pub data Photo {
   number: Int,  // Its place in the story, from 1.
@@ -20,6 +22,9 @@ pub table Problem | message: Str {
   two_proportions | "there are two proportions; a limit is max=LENGTH, and a comment needs a lone #"
   two_limits      | "max= is given twice"
   early_mark      | "`favorite`, * and max= go after the proportions, and can't be in a name"
+  bad_count       | "expected a whole number of photos from 1, as in `together 3` or `own page 2`"
+  needless_count  | "expected nothing after `new page` or `new spread`"
+  too_few_photos  | "there are too few photos after this direction"
 }
 
 pub data BadLine { line_number: Int, problem: Problem }
@@ -43,9 +48,8 @@ fn check_name(words: [Str]) {
 }
 
 // Reads from the end of the line, so that a name may have several words.
-fn read_photo(line: Str, number: Int) -> Photo {
-  var words = unicode.words(line), is_favorite = false, limit: Positive? = none
-  if words.find("#") is some(comment) { words.truncate(comment) }
+fn read_photo(line: [Str], number: Int) -> Photo {
+  var words = copy line, is_favorite = false, limit: Positive? = none
   while words.pop() is some(word) {
     if word == "favorite" or word == "*" {
       is_favorite = true
@@ -62,6 +66,30 @@ fn read_photo(line: Str, number: Int) -> Photo {
   fail Problem.bad_proportions
 }
 
+// Returns the direction that a line gives, and what follows its words. It's none for a photo, and
+// for a longer name that only starts like a direction.
+fn direction_in(words: [Str]) -> (Kind, Text)? {
+  if words.any(word => Sides.read(word) is not none) { return none }
+
+  line = "{words.join(" ").lower_ascii()} "
+  kind = try Kind.all.first_where(kind => line.starts_with("{kind.words} "))
+  rest = line[kind.words.size..].trim()
+  if rest.has(' ') and not rest[0].is_digit() { return none }
+  (kind, rest)
+}
+
+// Returns how many of the photos that are left a direction is about.
+fn read_count(kind: Kind, text: Str, photos_left: Size) -> Count {
+  if kind is :new_page | :new_spread and not text.is_empty() { fail Problem.needless_count }
+
+  digits = if text.is_empty() and kind is not :together { "1" } else { text }
+  if digits.is_empty() or not digits.bytes.all(byte => byte.is_digit()) { fail Problem.bad_count }
+
+  count = digits.to_int() else fail Problem.too_few_photos
+  if count > photos_left { fail Problem.too_few_photos }
+  Count.of(count) else fail Problem.bad_count
+}
+
 // A list that was joined from several files may have one at the start of each.
 const byte_order_mark = "\u{feff}"
 
@@ -70,19 +98,38 @@ fn ends_line(character: Char) -> Bool {
   character is '\n'..='\r' | '\u{85}' | '\u{2028}' | '\u{2029}'
 }
 
+// Returns a line's words up to any comment.
+fn words_of(line: Str) -> List<Str> {
+  var words = unicode.words(line)
+  if words.first() is some(first) and first.starts_with("#") { return [] }
+  if words.find("#") is some(comment) { words.truncate(comment) }
+  words
+}
+
+pub data Listing { story: List<Photo> = [], directives: List<Directive> = [] }
+
+fn Listing.add(edit self, words: [Str], line_number: Int, photo_count: Size) {
+  start = @story.size
+  if direction_in(words) is some((kind, rest)) {
+    end = start + read_count(kind, rest, photo_count - start)
+    @directives.push(Directive { line_number, kind, start, end })
+  } else {
+    @story.push(read_photo(words, start + 1))
+  }
+}
+
 // Skips blank lines, and those that start with #.
-pub fn read_list(text: Str) -> List<Photo> {
-  var story = List<Photo>()
+pub fn read_list(text: Str) -> Listing {
   plain_text = text.replace(byte_order_mark, "").replace("\r\n", "\n")
-  for index, line in unicode.split_where(plain_text, ends_line) {
-    content = unicode.trim(line)
-    if content.is_empty() or content.starts_with("#") { continue }
-    photo = read_photo(content, story.size + 1) catch problem {
+  lines = unicode.split_where(plain_text, ends_line).map(words_of)
+  photo_count = lines.count(words => not words.is_empty() and direction_in(words) is none)
+  var listing = Listing {}
+  for index, words in lines {
+    if words.is_empty() { continue }
+    listing.add(words, index + 1, photo_count) catch problem {
       fail BadLine { line_number: index + 1, problem }
     }
-
-    story.push(photo)
   }
 
-  story
+  listing
 }

@@ -4,7 +4,7 @@ const landscape = Sides { width: 3, height: 2 }
 
 test "a line has a name, proportions and marks in any order" {
   marks = each("favorite max=250.5", "max=250.5 *")
-  expect read_list("first  kiss\t3:2 {marks}") == [
+  expect read_list("first  kiss\t3:2 {marks}").story == [
     Photo {
       number: 1,
       name: "first kiss",
@@ -16,14 +16,14 @@ test "a line has a name, proportions and marks in any order" {
 }
 
 test "photos are numbered without the comments and blank lines, and need no name" {
-  expect read_list("\u{feff}# Church\r\n3x2\r\n\r\n  # Party\r\n16:30 toast 3:2\r\n") == [
+  expect read_list("\u{feff}# Church\r\n3x2\r\n\r\n  # Party\r\n16:30 toast 3:2\r\n").story == [
     Photo { number: 1, proportions: landscape },
     Photo { number: 2, name: "16:30 toast", proportions: landscape },
   ]
 }
 
 test "a comment may end a line" {
-  expect read_list("table #4 3:2 # was 4:5")
+  expect read_list("table #4 3:2 # was 4:5").story
     == [Photo { number: 1, name: "table #4", proportions: landscape }]
 }
 
@@ -49,7 +49,7 @@ test "a mistake is reported with its line" {
 }
 
 test "no photo is lost if the lines end in carriage returns alone" {
-  expect read_list("rings 3:2\rvows 2:3\r").map(photo => photo.name) == ["rings", "vows"]
+  expect read_list("rings 3:2\rvows 2:3\r").story.map(photo => photo.name) == ["rings", "vows"]
 }
 
 // A line to generate. Each of its numbers is a count of millionths.
@@ -94,7 +94,7 @@ test "every photo is read with its proportions and marks" (entries: List<Entry>)
     text.add(entry.style.ending.text)
   }
 
-  expect read_list(text) == story
+  expect read_list(text).story == story
 }
 
 test "a name doesn't swallow a mark or another photo's proportions" {
@@ -132,7 +132,7 @@ test "a line is refused, or else all that it says takes effect" {
   line = "{start}{pieces[0].text}{separator}{pieces[1].text} {pieces[2].text}"
   if line.starts_with("#") { return }
 
-  story = read_list(line) catch _ { return }
+  story = read_list(line).story catch _ { return }
   meanings = pieces.map(piece => piece.meaning)
   expect story.size == meanings.count(meaning => meaning is :proportions)
   expect story.any(photo => photo.is_favorite) == meanings.has(:favorite)
@@ -141,10 +141,69 @@ test "a line is refused, or else all that it says takes effect" {
 
 test "a name may have numbers in it, and may start with the time of day" {
   name = each("IMG_6000x4000.jpg", "8x10/rings.jpg", "9:05 hair", "Max, Ann; 2", "favorite-aunt")
-  expect read_list("{name} 3:2") == [Photo { number: 1, name, proportions: landscape }]
+  expect read_list("{name} 3:2").story == [Photo { number: 1, name, proportions: landscape }]
 }
 
 test "a character that she can't see doesn't hide a photo in a comment, or make one of it" {
   text = each("# Church\u{2028}rings 3:2\n", "rings 3:2\n\u{feff}# vows 4:5\n")
-  expect read_list(text).map(photo => photo.name) == ["rings"]
+  expect read_list(text).story.map(photo => photo.name) == ["rings"]
+}
+
+test "a direction is read in capitals or not, with or without a comment" {
+  (line, kind, count) = each(
+    ("new page", Kind.new_page, 1),
+    ("New  Spread", Kind.new_spread, 1),
+    ("TOGETHER\t2", Kind.together, 2),
+    ("own page", Kind.own_page, 1),
+    ("Own\u{a0}Page 02", Kind.own_page, 2),
+  )
+  comment = each("", " # 3", " # was 3:2 favorite")
+  listing = read_list("3:2\n\n{line}{comment}\n3:2\n3:2")
+  expect listing.directives == [Directive { line_number: 3, kind, start: 1, end: 1 + count }]
+  expect listing.story.map(photo => photo.number) == [1, 2, 3]
+}
+
+test "N counts only photos" {
+  expect read_list("together 2\nnew page\n3:2\n# 3:2\n\nown page\n3:2").directives
+      .map(directive => (directive.start, directive.end))
+    == [(0, 2), (0, 1), (1, 2)]
+}
+
+test "a line with proportions is a photo, whatever its name" {
+  name = each("new page", "New Spread", "together", "together 2", "own page", "own page 2")
+  expect read_list("{name} {each("3:2", "3x2")}")
+    == Listing { story: [Photo { number: 1, name, proportions: landscape }] }
+}
+
+test "a direction's mistake is reported with its line" {
+  (line, problem) = each(
+    ("together", Problem.bad_count),
+    ("together # 2", Problem.bad_count),
+    ("together 0", Problem.bad_count),
+    ("together -1", Problem.bad_count),
+    ("together +1", Problem.bad_count),
+    ("together 1.5", Problem.bad_count),
+    ("together two", Problem.bad_count),
+    ("together 2 photos", Problem.bad_count),
+    ("own page 0", Problem.bad_count),
+    ("new page 2", Problem.needless_count),
+    ("together 3", Problem.too_few_photos),
+    ("own page 9223372036854775807", Problem.too_few_photos),
+    ("own page 99999999999999999999", Problem.too_few_photos),
+    ("together at last", Problem.bad_proportions),
+    ("new pages", Problem.bad_proportions),
+  )
+  expect read_list("3:2\n{line}\n3:2\n3:2") fails BadLine { line_number: 2, problem: found }
+    and found == problem
+}
+
+test "the earliest of several mistakes is reported" {
+  (list, line_number) = each(
+    ("together 3\n3:2\ntogether 0\n3:2", 1),
+    ("together 0\n3:2\ntogether 3\n3:2", 1),
+    ("3:2\nnew page\nnew spread", 2),
+    ("own page", 1),
+    ("together 2\n3:2\nrings 3;2", 3),
+  )
+  expect read_list(list) fails BadLine { line_number: found, .. } and found == line_number
 }

@@ -131,7 +131,7 @@ test "edges line up, with exactly a gap between neighbors" (samples: Many, pages
 }
 
 test "a worse page is chosen if it keeps a favorite on another from being the smallest" {
-  story = photos.read_list("1:1 favorite max=70\n" + "3:2\n".repeat(7))
+  story = photos.read_list("1:1 favorite max=70\n" + "3:2\n".repeat(7)).story
   found = undirected(story, album_of(story, 3, 4), 1)
   expect found.map(layout => layout.favorite_is_smallest) == [false]
 }
@@ -142,7 +142,7 @@ test "a crowded page keeps a poor nesting whose tiny photo spares a favorite on 
     ("3:2 * max=5,1:1 *,16:9 *,4:5 *,4:5 *,1:1 *,4:5 *,1:1 *,16:9,2:3", 5),
     ("2:3 * max=2,2:3 *,3:2 *,2:3 *,3:2 *,2:3 *,3:2 *,3:2 *,2:3 *,3:2", 3),
   )
-  story = photos.read_list(list.replace(",", "\n"))
+  story = photos.read_list(list.replace(",", "\n")).story
   book = Album { page: Sides { width: 300, height: 300 }, page_count: 2, gap: Number(gap) }
   expect undirected(story, book, 1).map(layout => layout.favorite_is_smallest) == [false]
 }
@@ -166,12 +166,12 @@ test "a page break is within three photos of an even share, and leaves each page
 }
 
 test "nothing is found if the gap is wider than the page" {
-  story = photos.read_list("3:2\n3:2")
+  story = photos.read_list("3:2\n3:2").story
   expect undirected(story, Album { ..album_of(story, 1, 0), gap: 300 }, 3).is_empty()
 }
 
 test "a column is found even if its photos are too small for floats to tell from the gaps" {
-  story = photos.read_list("3:2 max=0.000001\n3:2")
+  story = photos.read_list("3:2 max=0.000001\n3:2").story
   book = Album { page: Sides { width: 3000, height: 9000 }, page_count: 1, gap: 5000 }
   expect undirected(story, book, 3).size == 1
 }
@@ -227,7 +227,7 @@ test "a layout is found whenever the directions can be obeyed in rows or columns
 }
 
 test "a group that's too long for a row or a column gets a grid" {
-  story = photos.read_list("1:1\n".repeat(5))
+  story = photos.read_list("1:1\n".repeat(5)).story
   breaks = Breaks([Directive { line_number: 1, kind: :together, start: 0, end: 4 }], 5)
   book = Album { page: Sides { width: 300, height: 300 }, page_count: 2, gap: 150 }
   expect best_layouts(story, breaks, book, 1).map(page_sizes) == [[4, 1]]

@@ -43,14 +43,14 @@ fn new_page(start: Size) -> Directive {
 }
 
 test "unequal scenes get pages by their sizes" {
-  story = photos.read_list("3:2\n".repeat(47))
+  story = photos.read_list("3:2\n".repeat(47)).story
   expect guess_sizes(story, [new_page(1), new_page(2), new_page(42)], 11, 47)
     == [1, 1, 5, 5, 5, 5, 5, 5, 5, 5, 5]
 }
 
 test "a scene of favorites gets more of the pages, and one of small photos gets fewer" {
   (first, sizes) = each(("3:2 favorite", [3, 3, 3, 3, 6, 6]), ("3:2 max=40", [12, 3, 3, 2, 2, 2]))
-  story = photos.read_list("{first}\n".repeat(12) + "3:2\n".repeat(12))
+  story = photos.read_list("{first}\n".repeat(12) + "3:2\n".repeat(12)).story
   expect guess_sizes(story, [new_page(12)], 6, 24)?.sorted() == sizes.sorted()
 }
 

@@ -31,7 +31,7 @@ fn area_of(size: geometry.Extent) -> F64 {
 fn is_close(a: F64, b: F64) -> Bool { (a / b - 1.0).abs() < 1e-9 }
 
 fn score_of_row(list: Str, page: Sides) -> F64 {
-  story = photos.read_list(list)
+  story = photos.read_list(list).story
   canvas = Canvas(story, Album { page, page_count: 1, gap: 0 })
   canvas.rate(sketch_of(:pair(:row, 1, :photo, :photo), story, canvas)).score
 }

@@ -7,7 +7,7 @@ fn beside_stack(list: Str, gap: Spacing) -> List<List<Number>>? {
   zero = Integer.from_int(0)
   frame = Rect { x: zero, y: zero, size: Extent.of(Sides { width: 300, height: 300 }) }
   nest = Nest.pair(:row, 1, :photo, :pair(:column, 1, :photo, :photo))
-  page = try solve(nest, photos.read_list(list), frame, gap)
+  page = try solve(nest, photos.read_list(list).story, frame, gap)
   page.pictures.map(picture => numbers(picture.rect))
 }
 
