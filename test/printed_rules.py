@@ -9,7 +9,8 @@ from collections import namedtuple
 from decimal import Decimal
 from fractions import Fraction
 
-Photo = namedtuple("Photo", "name shape is_favorite limit")
+# A photo's directions are those on the lines above it, as pairs of words and a count or None.
+Photo = namedtuple("Photo", "name shape is_favorite limit directions", defaults=[()])
 Album = namedtuple("Album", "page_count width height gap margin")
 Rect = namedtuple("Rect", "left top right bottom")
 
@@ -25,9 +26,30 @@ def make_story(rng, count):
     ]
 
 
+def make_scenes(rng, count, page_sizes):
+    """Returns a story and a page count, with directions that a secret sharing over those pages obeys."""
+    story, pages = make_story(rng, count), []
+    while sum(pages) < count:
+        pages.append(min(rng.choice(page_sizes), count - sum(pages)))
+
+    def direct(index, words, count=None):
+        if rng.random() < 0.2:
+            story[index] = story[index]._replace(directions=(*story[index].directions, (words, count)))
+
+    for page, size in enumerate(pages):
+        start = sum(pages[:page])
+        direct(start, "new page" if page % 2 else "new spread")
+        direct(start, "own page", size)
+        for _ in range(2):
+            skipped = rng.randrange(size)
+            direct(start + skipped, "together", rng.randint(1, size - skipped))
+    return story, len(pages)
+
+
 def line_of(photo):
+    directions = "".join(f"{words} {count or ''}\n" for words, count in photo.directions)
     limit = f"max={photo.limit}" if photo.limit else ""
-    return f"{photo.name} {photo.shape} {'favorite' * photo.is_favorite} {limit}\n"
+    return f"{directions}{photo.name} {photo.shape} {'favorite' * photo.is_favorite} {limit}\n"
 
 
 def number(text):
@@ -83,18 +105,31 @@ def check_page(text, page_number, album):
     return pictures, left == least_left or top == album.margin
 
 
+def check_directions(story, page_of):
+    for index, photo in enumerate(story):
+        page = page_of[index]
+        for words, count in photo.directions:
+            if words.startswith("new"):
+                assert page_of.index(page) == index and (words == "new page" or page % 2 == 1), photo
+            else:
+                assert page_of[index : index + count] == [page] * count, photo
+                assert words == "together" or page_of.count(page) == count, photo
+
+
 def check_layout(text, story, album):
     """Returns the key that the layout should be ranked by."""
     pages = re.findall(r"^Page .*?^Leftover[^\n]*", text, re.M | re.S)
     assert len(pages) == album.page_count
     limits = {photo.name: Fraction(photo.limit) for photo in story if photo.limit}
-    pictures = []
+    pictures, page_of = [], []
     for page_number, page in enumerate(pages, 1):
         on_page, spans_page = check_page(page, page_number, album)
         assert spans_page or any(max(w, h) == limits.get(name) for name, w, h in on_page), page
         pictures += on_page
+        page_of += [page_number] * len(on_page)
 
     assert [name for name, _, _ in pictures] == [photo.name for photo in story]
+    check_directions(story, page_of)
 
     smallest = min(w * h for _, w, h in pictures)
     is_slighted = False
@@ -180,3 +215,9 @@ if __name__ == "__main__":
     # A very long album, and a very crowded page.
     check(make_story(rng, 1000), 200, 300, 300, "4", "0", top=3)
     check(make_story(rng, 100), 1, 600, 400, "2", "0", top=3)
+
+    # Albums in scenes, and a very long one.
+    for _ in range(60):
+        story, page_count = make_scenes(rng, rng.randint(1, 40), [1, 1, 2, 3, 5, 8, 13])
+        check(story, page_count, 300, 250, rng.choice(["0", "3.175", "15"]), "5", top=10, places=1)
+    check(*make_scenes(rng, 1000, [1, 3, 5, 7, 9]), 300, 300, "4", "0", top=3)
