@@ -3,24 +3,13 @@ import ./breaks { Breaks }
 import ./measure { Count }
 import ./nesting { Run }
 import ./photos { Photo }
-import ./sketches { Canvas }
+import ./sketches { Canvas, Outline }
 
-// The running totals from which a run's score is guessed, for each place in the story.
-pub type Guesser { canvas: Canvas, weights: List<F64>, reaches: List<F64> }
+// Has each photo's outline, from which a page's score is guessed.
+pub type Guesser { canvas: Canvas, outlines: List<Outline> }
 
 pub fn Guesser.new(story: [Photo], canvas: Canvas) -> Guesser {
-  var weights: List<F64> = [0.0], reaches: List<F64> = [0.0]
-  for index, photo in story {
-    outline = canvas.outline_of(photo)
-    weights.push(weights[index] + outline.weight)
-    reaches.push(reaches[index] + outline.max_area())
-  }
-
-  Guesser { canvas, weights, reaches }
-}
-
-fn Guesser.score(self, start: Size, end: Size) -> F64 {
-  @canvas.guess(@weights[end] - @weights[start], @reaches[end] - @reaches[start])
+  Guesser { canvas, outlines: story.map(photo => canvas.outline_of(photo)) }
 }
 
 // The best way that's known to fill some pages up to a place, and where the last of them starts.
@@ -30,10 +19,13 @@ data Route { score: F64, last_start: Size }
 type Routes = List<Route?>
 
 fn best_route(before: Routes, from: Size, end: Size, guesser: Guesser) -> Route? {
-  var best: Route? = none
-  for start in from..end {
+  // These aren't differences of running totals, in which a tiny photo's area would round to 0.
+  var best: Route? = none, weight = 0.0, reach = 0.0
+  for start in reverse from..end {
+    weight += guesser.outlines[start].weight
+    reach += guesser.outlines[start].max_area()
     earlier = before[start] else continue
-    score = earlier.score + guesser.score(start, end)
+    score = earlier.score + guesser.canvas.guess(weight, reach)
     if best is some(to_beat) and to_beat.score >= score { continue }
     best = Route { score, last_start: start }
   }
@@ -70,26 +62,27 @@ pub fn best_guess(breaks: Breaks, page_count: Count, most: Size, guesser: Guesse
   starts.reversed()
 }
 
-// How many of the places where a break is allowed it may move by. The first is enough for a scene
-// to gain or lose a page. Crowded pages are slow to nest, and their scores are easier to guess.
-const leeway = 8
-const crowded_leeway = 3
-const crowded_above = 8
-
-// How many more photos a page may get than the guide put on a page with one of them. A short story
-// can afford more, which is enough to try every sharing of six photos.
-const growth = 3
-const short_story_growth = 6
+// A story of up to this many photos is quick enough to search more widely.
 const short_story = 50
+
+// Returns how many of the places where a break is allowed it may move by, if the pages on its two
+// sides have `nearby` photos in all. The most is enough for a scene to gain or lose a page. Crowded
+// pages are slow to nest and easier to guess, and those that only the directions have crowded get
+// the least, so that they don't slow the album down.
+fn leeway(nearby: Int, photo_count: Size, page_count: Int) -> Int {
+  if nearby <= 16 { return 8 }
+  is_uneven = photo_count > short_story and nearby > max(4 * photo_count / page_count, 24)
+  if is_uneven { 1 } else { 3 }
+}
 
 // Returns the places where a page might start, if the guide is only roughly right.
 fn starts_near(guide: [Size], page: Size, breaks: Breaks) -> List<Size> {
   if page == guide.size - 1 { return [guide[page]] }
 
-  is_crowded = guide[page + 1] - guide[page - 1] > 2 * crowded_above
+  most_moves = leeway(guide[page + 1] - guide[page - 1], breaks.photo_count(), guide.size - 1)
   var starts: List<Size> = [guide[page]]
   for step in [-1, 1] {
-    var place = guide[page] + step, moves = if is_crowded { crowded_leeway } else { leeway }
+    var place = guide[page] + step, moves = most_moves
     while 0 < place < breaks.photo_count() and moves > 0 {
       if breaks.at[place] is not :forbidden { moves -= 1 }
       if breaks.can_start(place, page) { starts.push(place) }
@@ -100,9 +93,10 @@ fn starts_near(guide: [Size], page: Size, breaks: Breaks) -> List<Size> {
   starts.sorted()
 }
 
-// For each photo, returns the most photos that it justifies on its page.
+// For each photo, returns how many its page may hold, which is a few more than in the guide. A page
+// goes by the largest allowance on it. Six more is enough to try every sharing of six photos.
 fn allowances(guide: [Size], photo_count: Size) -> List<Int> {
-  extra = if photo_count <= short_story { short_story_growth } else { growth }
+  extra = if photo_count <= short_story { 6 } else { 3 }
   var most = List<Int>()
   for page in 1..guide.size {
     count = guide[page] - guide[page - 1]

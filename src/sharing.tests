@@ -82,3 +82,12 @@ test "a scene may gain or lose a page" {
   pages = runs_near([0, 5, 10, 15, 20], Breaks([new_page(10)], 20))
   expect pages.map(runs => runs.any(run => run.end == 10)) == [true, true, true, false]
 }
+
+test "a speck on a page of its own doesn't upset the sharing of the rest" {
+  story = photos.read_list("3:2\n3:2 max=0.000001\n" + "3:2\n".repeat(20)).story
+  expect guess_sizes(story, [new_page(1), new_page(2)], 6, 22) == [1, 1, 5, 5, 5, 5]
+}
+
+test "a break moves less far between crowded pages, and least if the others are sparse" {
+  expect [leeway(10, 100, 20), leeway(60, 90, 3), leeway(60, 100, 20)] == [8, 3, 1]
+}
