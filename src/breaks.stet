@@ -2,6 +2,8 @@
 import ./directions { Directive, are_obeyed }
 import ./measure { Count }
 
+part proofs/breaks
+
 // What the directions say of a place in the story.
 pub type Break = forbidden | optional | page | spread
 
@@ -54,15 +56,52 @@ pub type Breaks {
   pub readonly at: List<Break>,
   counts: Counts,
 }
+  claim @at.size >= 2
+  claim every starts: List<Size> {
+    if are_obeyed(@directives, starts, @at.size - 1) {
+      respects(starts, @at) and @counts.has(starts.size - 1)
+    }
+  }
+
+// Says that a sharing breaks wherever it has to, and only where it may.
+pub spec fn respects(starts: [Size], at: [Break]) -> Bool {
+  (every page in 0..starts.size {
+    starts[page] < at.size
+      and at[starts[page]] != :forbidden
+      and (at[starts[page]] != :spread or page % 2 == 0)
+  })
+    and every page in 1..starts.size {
+      every place in starts[page - 1] + 1..starts[page] { not at[place].is_demanded() }
+    }
+}
 
 // The directives are in the order of their lines.
 pub fn Breaks.new(directives: [Directive], photo_count: Size) -> Breaks {
   require photo_count > 0, directives.all(directive => directive.end <= photo_count)
+  claim if succeeds {
+    result.directives == directives and result.photo_count() == photo_count
+  }
+
+  claim if fails {
+    every starts: List<Size> { not are_obeyed(directives, starts, photo_count) }
+  }
 
   at = List.filled_by(photo_count + 1, place => break_at(place, directives))
+  prove every starts: List<Size> {
+    if are_obeyed(directives, starts, photo_count) { respects(starts, at) }
+  } by {
+    obeying_respects(directives, starts, at)
+  }
+
   for group in directives {
     for place in group.start + 1..group.end {
       if group.forbids_break(place) and at[place].is_demanded() {
+        prove every starts: List<Size> { not are_obeyed(directives, starts, photo_count) } by {
+          if are_obeyed(directives, starts, photo_count) {
+            group_is_not_split(group, starts, at, place)
+          }
+        }
+
         fail Clash { line_number: group.line_number, problem: :split_group }
       }
     }
@@ -70,6 +109,19 @@ pub fn Breaks.new(directives: [Directive], photo_count: Size) -> Breaks {
 
   var counts = Counts { least: 1, most: 1, alternate: false }
   for place in 1..photo_count {
+    invariant counts.least <= counts.most <= place
+    invariant every starts: List<Size> {
+      if are_obeyed(directives, starts, photo_count) { is_counted(starts, place, counts) }
+    }
+
+    prove every starts: List<Size> {
+      if are_obeyed(directives, starts, photo_count) {
+        counts.with_photo(at[place]) is some(next) and is_counted(starts, place + 1, next)
+      }
+    } by {
+      next_is_counted(starts, at, place, counts)
+    }
+
     counts = counts.with_photo(at[place]) else {
       spread = directives.first_where(directive => directive.demands_spread(place))
         else panic("a direction put the spread there")
@@ -103,7 +155,18 @@ pub fn Breaks.earliest_starts(self) -> List<Size> {
 }
 
 // Says whether the photos can be shared over so many pages, whatever their sizes.
-pub fn Breaks.allows(self, page_count: Int) -> Bool { @counts.has(page_count) }
+pub fn Breaks.allows(self, page_count: Int) -> Bool {
+  claim result or @rules_out(page_count)
+
+  @counts.has(page_count)
+}
+
+// Says that no sharing over so many pages obeys the directions.
+pub spec fn Breaks.rules_out(self, page_count: Int) -> Bool {
+  every starts: List<Size> {
+    starts.size != page_count + 1 or not are_obeyed(@directives, starts, @photo_count())
+  }
+}
 
 // Of two allowed counts that are as near, it returns the larger.
 pub fn Breaks.nearest_allowed(self, page_count: Int) -> Count {

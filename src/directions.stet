@@ -24,7 +24,7 @@ pub spec fn is_sharing(starts: [Size], photo_count: Int) -> Bool {
     }
 }
 
-// These are the ticket's words, for the claims to go by. Pages are counted from 0 here.
+// What each direction means, for the claims to go by. Pages are counted from 0 here.
 pub spec fn Directive.is_obeyed_by(self, starts: [Size]) -> Bool {
   any page in 0..starts.size - 1 {
     (first, next) = (starts[page], starts[page + 1])
@@ -40,6 +40,24 @@ pub spec fn Directive.is_obeyed_by(self, starts: [Size]) -> Bool {
 pub spec fn are_obeyed(directives: [Directive], starts: [Size], photo_count: Int) -> Bool {
   is_sharing(starts, photo_count)
     and every directive in directives { directive.is_obeyed_by(starts) }
+}
+
+pub fn Directive.is_met_by(self, starts: [Size]) -> Bool {
+  claim result == @is_obeyed_by(starts)
+
+  for number in 1..starts.size {
+    (first, next) = (starts[number - 1], starts[number])
+    is_met = match @kind {
+      :new_page => first == @start
+      :new_spread => first == @start and number % 2 == 1
+      :together => first <= @start and @end <= next
+      :own_page => first == @start and @end == next
+    }
+
+    if is_met { return true }
+  }
+
+  false
 }
 
 pub fn Directive.demands_break(self, place: Size) -> Bool {

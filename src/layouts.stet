@@ -1,5 +1,6 @@
 // Whole layouts with exact rectangles, and the order that they rank in.
 import ./album { Album }
+import ./directions { Directive }
 import ./geometry { Direction, Rect }
 import ./photos { Photo }
 import ./solver { Nest, Page, Picture }
@@ -133,6 +134,25 @@ pub spec fn Layout.keeps_off_fold(self, book: Album) -> Bool {
       2 * to_fold >= book.gap.units * rect.scale()
     }
   }
+}
+
+// Returns how many pictures come before each page, and then how many there are in all.
+pub fn Layout.starts(self) -> List<Size> {
+  claim result.size == @pages.size + 1
+  claim every index in 0..result.size {
+    result[index] == @pages[..index].sum(page => page.pictures.size)
+  }
+
+  var starts: List<Size> = [0]
+  for index, page in @pages { starts.push(starts[index] + page.pictures.size) }
+  starts
+}
+
+pub fn Layout.obeys(self, directives: [Directive]) -> Bool {
+  claim result == every directive in directives { directive.is_obeyed_by(@starts()) }
+
+  starts = @starts()
+  directives.all(directive => directive.is_met_by(starts))
 }
 
 // Returns none if the gaps leave no room for one of the photos.

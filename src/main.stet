@@ -4,6 +4,7 @@ import io
 import system
 import ./album { Album }
 import ./breaks { Breaks }
+import ./directions
 import ./layouts
 import ./measure { Count, Sides, Spacing }
 import ./photos { Listing }
@@ -52,12 +53,20 @@ fn read_listing(file: cli.FileOrDash?) -> Listing {
 }
 
 fn breaks_in(listing: Listing) -> Breaks {
+  claim if fails {
+    every starts: List<Size> {
+      not directions.are_obeyed(listing.directives, starts, listing.story.size)
+    }
+  }
+
   Breaks(listing.directives, listing.story.size) catch e {
     fail refuse_line(e.line_number, e.problem.message)
   }
 }
 
 fn page_count_for(breaks: Breaks, asked: Count?) -> Count {
+  claim if fails { asked is some(wanted) and breaks.rules_out(wanted) }
+
   count = asked else return breaks.usual_page_count()
   if breaks.allows(count) { return count }
   if breaks.directives.is_empty() { fail Refusal { message: "there are more pages than photos" } }
@@ -96,6 +105,12 @@ fn run(options: Options) -> Text {
       every layout in ranked {
         layout.lays_out(listing.story, book) and layout.keeps_off_fold(book)
       }
+    }
+  }
+
+  claim before report.describe(ranked, _, _) {
+    any read_listing(_) returned listing {
+      every layout in ranked { layout.obeys(listing.directives) }
     }
   }
 

@@ -77,6 +77,7 @@ pub fn best_layouts(story: [Photo], breaks: Breaks, book: Album, wanted: Count) 
   require book.page_count <= story.size, book.has_room()
   require breaks.photo_count() == story.size, breaks.allows(book.page_count)
   claim every layout in result { layout.lays_out(story, book) and layout.keeps_off_fold(book) }
+  claim every layout in result { layout.obeys(breaks.directives) }
   claim layouts.is_ranked(result) and result.size <= wanted
   claim every direction: Direction {
     if breaks.directives.is_empty()
@@ -99,6 +100,10 @@ pub fn best_layouts(story: [Photo], breaks: Breaks, book: Album, wanted: Count) 
   if found.is_empty() and last_resort(story, guide, book) is some(layout) { found.push(layout) }
 
   layouts.rank(edit found)
+  if not found.all(layout => layout.obeys(breaks.directives)) {
+    panic("only pages that obey the directions are proposed")
+  }
+
   found
 }
 
