@@ -143,17 +143,6 @@ pub fn Breaks.can_start(self, place: Size, pages_before: Int) -> Bool {
   }
 }
 
-// For each place, returns the earliest start of a page that ends there.
-pub fn Breaks.earliest_starts(self) -> List<Size> {
-  var starts = List<Size>(), demanded: Size = 0
-  for place, kind in @at {
-    starts.push(demanded)
-    if kind.is_demanded() { demanded = place }
-  }
-
-  starts
-}
-
 // Says whether the photos can be shared over so many pages, whatever their sizes.
 pub fn Breaks.allows(self, page_count: Int) -> Bool {
   claim result or @rules_out(page_count)
@@ -165,6 +154,14 @@ pub fn Breaks.allows(self, page_count: Int) -> Bool {
 pub spec fn Breaks.rules_out(self, page_count: Int) -> Bool {
   every starts: List<Size> {
     starts.size != page_count + 1 or not are_obeyed(@directives, starts, @photo_count())
+  }
+}
+
+// Says that some sharing over so many pages obeys them, with no more than `most` photos on each.
+pub spec fn Breaks.can_be_obeyed(self, page_count: Int, most: Int) -> Bool {
+  any starts: List<Size> {
+    are_obeyed(@directives, starts, @photo_count())
+      and directions.has_pages(starts, page_count, most)
   }
 }
 

@@ -24,6 +24,12 @@ pub spec fn is_sharing(starts: [Size], photo_count: Int) -> Bool {
     }
 }
 
+// Says that there are so many pages, with no more than `most` photos on each.
+pub spec fn has_pages(starts: [Size], page_count: Int, most: Int) -> Bool {
+  starts.size == page_count + 1
+    and every page in 0..page_count { starts[page + 1] - starts[page] <= most }
+}
+
 // What each direction means, for the claims to go by. Pages are counted from 0 here.
 pub spec fn Directive.is_obeyed_by(self, starts: [Size]) -> Bool {
   any page in 0..starts.size - 1 {

@@ -86,6 +86,16 @@ pub fn best_layouts(story: [Photo], breaks: Breaks, book: Album, wanted: Count) 
     }
   }
 
+  claim every direction: Direction {
+    every most: Size {
+      if not breaks.directives.is_empty()
+          and book.fits_strip(direction, most)
+          and breaks.can_be_obeyed(book.page_count, most) {
+        not result.is_empty()
+      }
+    }
+  }
+
   guide = if breaks.directives.is_empty() { none } else { guide_for(story, breaks, book) }
   runs = match guide {
     some(starts) => sharing.runs_near(starts, breaks)
@@ -121,8 +131,21 @@ fn strips(direction: Direction, story: [Photo], guide: List<Size>?, book: Album)
   plan.solve(story, book)
 }
 
+spec fn fits_strips(starts: [Size], direction: Direction, book: Album) -> Bool {
+  every page in 1..starts.size { book.fits_strip(direction, starts[page] - starts[page - 1]) }
+}
+
 // Prefers a sharing whose pages could each be one row or column, since that's sure to fit.
 fn guide_for(story: [Photo], breaks: Breaks, book: Album) -> List<Size> {
+  require book.has_room(), breaks.photo_count() == story.size
+  claim every direction: Direction {
+    every most: Size {
+      if book.fits_strip(direction, most) and breaks.can_be_obeyed(book.page_count, most) {
+        fits_strips(result, :row, book) or fits_strips(result, :column, book)
+      }
+    }
+  }
+
   guesser = Guesser(story, Canvas(story, book))
   sharing.best_guess(breaks, book.page_count, book.longest_strip(story.size), guesser)
     else sharing.best_guess(breaks, book.page_count, story.size, guesser)

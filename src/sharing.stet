@@ -1,5 +1,6 @@
 // Shares the story over the pages as the directions allow, before any page is nested.
 import ./breaks { Breaks }
+import ./directions
 import ./measure { Count }
 import ./nesting { Run }
 import ./photos { Photo }
@@ -18,7 +19,33 @@ data Route { score: F64, last_start: Size }
 // There's a route, or none, for each place in the story.
 type Routes = List<Route?>
 
+spec fn reaches(routes: Routes, place: Int) -> Bool { routes.get(place) is some(some(_)) }
+
+// Says that no route's last page has more than `most` photos.
+spec fn are_within(routes: Routes, most: Int) -> Bool {
+  every end, route in routes {
+    if route is some(found) { end - found.last_start <= most }
+  }
+}
+
+// Says that one more page, of no more than `most` photos, may take one of the routes on to `end`.
+spec fn can_arrive(before: Routes, end: Size, pages: Int, breaks: Breaks, most: Int) -> Bool {
+  end < breaks.at.size and breaks.can_start(end, pages) and any start in 0..end {
+    reaches(before, start)
+      and end - start <= most
+      and every place in start + 1..end { not breaks.at[place].is_demanded() }
+  }
+}
+
 fn best_route(before: Routes, from: Size, end: Size, guesser: Guesser) -> Route? {
+  claim if result is none {
+    every start in from..end { not reaches(before, start) }
+  }
+
+  claim if result is some(route) {
+    from <= route.last_start < end and reaches(before, route.last_start)
+  }
+
   // These aren't differences of running totals, in which a tiny photo's area would round to 0.
   var best: Route? = none, weight = 0.0, reach = 0.0
   for start in reverse from..end {
@@ -33,33 +60,67 @@ fn best_route(before: Routes, from: Size, end: Size, guesser: Guesser) -> Route?
   best
 }
 
+// Returns the routes that have one more page than `before`, which makes `pages` in all.
+fn add_page(before: Routes, pages: Count, breaks: Breaks, most: Size, guesser: Guesser) -> Routes {
+  claim result.size == breaks.at.size and are_within(result, most)
+  claim every end in 0..result.size {
+    if can_arrive(before, end, pages, breaks, most) { result[end] is not none }
+  }
+
+  first_reached = before.find_where(route => route is not none) else 0
+
+  // A page that ends later seldom gains by starting earlier, and not trying that saves much time.
+  var routes: Routes = [], earliest: Size = 0, last_chosen: Size? = none
+  for end, kind in breaks.at {
+    invariant routes.size == end and are_within(routes, most)
+    invariant earliest == 0 or (earliest < end and breaks.at[earliest].is_demanded())
+    invariant if last_chosen is some(start) { start < end and reaches(before, start) }
+    invariant every done in 0..end {
+      if can_arrive(before, done, pages, breaks, most) { routes[done] is not none }
+    }
+
+    from = max(last_chosen else first_reached, max(earliest, end - most))
+    route = if breaks.can_start(end, pages) { best_route(before, from, end, guesser) } else { none }
+    if route is some(chosen) { last_chosen = chosen.last_start }
+    if kind.is_demanded() { earliest = end }
+    routes.push(route)
+  }
+
+  routes
+}
+
 // Returns the sharing with the best guessed score, of those that obey the directions with no more
 // than `most` photos on a page.
 pub fn best_guess(breaks: Breaks, page_count: Count, most: Size, guesser: Guesser) -> List<Size>? {
-  photo_count = breaks.photo_count()
-  earliest = breaks.earliest_starts()
-  var all: List<Routes> = [List.filled(photo_count + 1, none)]
+  claim if breaks.can_be_obeyed(page_count, most) { result is not none }
+  claim if result is some(starts) { directions.has_pages(starts, page_count, most) }
+
+  var all: List<Routes> = [List.filled(breaks.at.size, none)]
   all[0][0] = Route { score: 0.0, last_start: 0 }
-  for pages in 1..=page_count {
-    // A page that ends later seldom gains by starting earlier, and not trying that saves much time.
-    var routes: Routes = List.filled(photo_count + 1, none), from: Size = 0
-    for end in pages..=photo_count {
-      if not breaks.can_start(end, pages) { continue }
-      from = max(from, max(earliest[end], end - most))
-      routes[end] = best_route(all[pages - 1], from, end, guesser)
-      if routes[end] is some(route) { from = route.last_start }
+  for page in 0..page_count {
+    invariant all.size == page + 1 and every routes in all { are_within(routes, most) }
+    invariant every starts: List<Size> {
+      if directions.are_obeyed(breaks.directives, starts, breaks.photo_count())
+          and directions.has_pages(starts, page_count, most) {
+        reaches(all[page], starts[page])
+      }
     }
 
-    all.push(routes)
+    all.push(add_page(all[page], page + 1, breaks, most, guesser))
   }
 
-  var starts: List<Size> = [photo_count], place = photo_count
-  for pages in reverse 1..=page_count {
-    place = (try all[pages][place]).last_start
-    starts.push(place)
+  if all[page_count][breaks.photo_count()] is none { return none }
+
+  var starts: List<Size> = List.filled(page_count + 1, breaks.photo_count())
+  for page in reverse 0..page_count {
+    invariant starts.size == page_count + 1
+    invariant every later in page..page_count { starts[later + 1] - starts[later] <= most }
+
+    route = all[page + 1][starts[page + 1]] else panic("a route extends an earlier one")
+    starts[page] = route.last_start
   }
 
-  starts.reversed()
+  starts
 }
 
 // A story of up to this many photos is quick enough to search more widely.
@@ -109,7 +170,6 @@ fn allowances(guide: [Size], photo_count: Size) -> List<Int> {
 // Returns the runs of photos that each page might get, given a sharing that obeys the directions.
 // Each run is part of some such sharing, and so is any chain of them.
 pub fn runs_near(guide: [Size], breaks: Breaks) -> List<List<Run>> {
-  earliest = breaks.earliest_starts()
   allowed = allowances(guide, breaks.photo_count())
   var pages = List<List<Run>>(), starts: List<Size> = [0]
   for page in 1..guide.size {
@@ -117,9 +177,8 @@ pub fn runs_near(guide: [Size], breaks: Breaks) -> List<List<Run>> {
     var runs = List<Run>()
     for start in starts {
       for end in ends {
-        if earliest[end] <= start < end and allowed[start..end].any(most => end - start <= most) {
-          runs.push(Run { start, end })
-        }
+        if end <= start or breaks.at[start + 1..end].any(kind => kind.is_demanded()) { continue }
+        if allowed[start..end].any(most => end - start <= most) { runs.push(Run { start, end }) }
       }
     }
 
