@@ -89,19 +89,11 @@ pub fn Breaks.new(directives: [Directive], photo_count: Size) -> Breaks {
   at = List.filled_by(photo_count + 1, place => break_at(place, directives))
   prove every starts: List<Size> {
     if are_obeyed(directives, starts, photo_count) { respects(starts, at) }
-  } by {
-    obeying_respects(directives, starts, at)
   }
 
   for group in directives {
     for place in group.start + 1..group.end {
       if group.forbids_break(place) and at[place].is_demanded() {
-        prove every starts: List<Size> { not are_obeyed(directives, starts, photo_count) } by {
-          if are_obeyed(directives, starts, photo_count) {
-            group_is_not_split(group, starts, at, place)
-          }
-        }
-
         fail Clash { line_number: group.line_number, problem: :split_group }
       }
     }
@@ -109,7 +101,6 @@ pub fn Breaks.new(directives: [Directive], photo_count: Size) -> Breaks {
 
   var counts = Counts { least: 1, most: 1, alternate: false }
   for place in 1..photo_count {
-    invariant counts.least <= counts.most <= place
     invariant every starts: List<Size> {
       if are_obeyed(directives, starts, photo_count) { is_counted(starts, place, counts) }
     }

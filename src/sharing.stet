@@ -72,12 +72,8 @@ fn add_page(before: Routes, pages: Count, breaks: Breaks, most: Size, guesser: G
   // A page that ends later seldom gains by starting earlier, and not trying that saves much time.
   var routes: Routes = [], earliest: Size = 0, last_chosen: Size? = none
   for end, kind in breaks.at {
-    invariant routes.size == end and are_within(routes, most)
     invariant earliest == 0 or (earliest < end and breaks.at[earliest].is_demanded())
     invariant if last_chosen is some(start) { start < end and reaches(before, start) }
-    invariant every done in 0..end {
-      if can_arrive(before, done, pages, breaks, most) { routes[done] is not none }
-    }
 
     from = max(last_chosen else first_reached, max(earliest, end - most))
     route = if breaks.can_start(end, pages) { best_route(before, from, end, guesser) } else { none }

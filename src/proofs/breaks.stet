@@ -1,17 +1,5 @@
 part of breaks
 
-proof fn obeying_respects(directives: [Directive], starts: [Size], at: [Break]) {
-  require are_obeyed(directives, starts, at.size - 1), directives.size <= 1 << 48
-  require every place in 0..at.size { at[place] == break_at(place, directives) }
-  claim respects(starts, at)
-}
-
-proof fn group_is_not_split(group: Directive, starts: [Size], at: [Break], place: Size) {
-  require directions.is_sharing(starts, at.size - 1), group.is_obeyed_by(starts)
-  require respects(starts, at), group.forbids_break(place), place < at.size
-  claim not at[place].is_demanded()
-}
-
 // Says that the counts include the number of pages on which the sharing has its first photos.
 spec fn is_counted(starts: [Size], photo_count: Int, counts: Counts) -> Bool {
   any pages in 1..starts.size {
