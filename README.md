@@ -75,7 +75,7 @@ score of 100 would mean full pages, with ordinary photos of one size and favorit
 | `--page WIDTHxHEIGHT` | the size of one page, which is half a spread | required |
 | `--gap LENGTH` | the space between photos | required |
 | `--margin LENGTH` | the least space at a page's edges | 0 |
-| `--pages N` | how many pages to fill; 1 is a single page with no fold | two for every ten photos |
+| `--pages N` | how many pages to fill; 1 is a single page with no fold | two for every ten photos, or as the directions need |
 | `--top N` | the most layouts to print | 3 |
 | `--decimals N` | round the printed numbers to this many places | exact fractions |
 
@@ -88,6 +88,88 @@ It exits with 1 if it finds no layout, 2 for a mistake in the list or the option
 lost, and 141 if a pipe was closed. An album of 100 photos takes under a second, and one of 1,000 a few
 seconds. A thousand photos on one page can take minutes. With favorites, a large `--top` is costly too:
 100 layouts of 100 photos take some 20 to 30 seconds and 400 MB, and thousands can use up the memory.
+
+## An album in scenes
+
+A direction is a line of the list, in capitals or not, and may end in a comment. Several may come before
+a photo, groups may overlap, and all of them apply. A line with proportions is always a photo.
+
+| Direction | Meaning |
+|-|-|
+| `new page` | The next photo is the first on its page. |
+| `new spread` | The next photo is the first on an odd page. |
+| `together N` | The next N photos are on one page, with or without others. |
+| `own page N` | The next N photos have one page to themselves. Without N, it's one photo. |
+
+This is examples/scenes.txt:
+
+    # Getting ready
+    dress       2:3
+    together 3  # the details
+    shoes       1:1
+    rings       1:1
+    bouquet     4:5
+    mirror      3:2
+    veil        2:3
+    father      3:2
+
+    new spread  # the ceremony
+    arrival     3:2
+    aisle       2:3
+    vows        3:2  favorite
+    own page
+    first kiss  1:1  favorite
+
+    new page    # the party
+    confetti    3:2
+    toast       4:5
+    cake        2:3
+    speech      3:2
+    first dance 3:2  favorite
+    guests      16:9
+    sparklers   3:2
+
+`tmp/main examples/scenes.txt --page 300x300 --gap 5 --top 1` gives it three spreads. In the second, the
+ceremony starts on the left, and the kiss has the right to itself:
+
+    ╔══════════════════════════════════════╤══════════════════════════════════════╗
+    ║  ┌─────────────────────┐┌─────────┐  ┊┌────────────────────────────────────┐║
+    ║  │                     ││         │  ┊│                                    │║
+    ║  │                     ││         │  ┊│                                    │║
+    ║  │          8          ││    9    │  ┊│                                    │║
+    ║  │                     ││         │  ┊│                                    │║
+    ║  │                     ││         │  ┊│                                    │║
+    ║  │                     ││         │  ┊│                                    │║
+    ║  └─────────────────────┘└─────────┘  ┊│                                    │║
+    ║  ┌────────────────────────────────┐  ┊│                                    │║
+    ║  │                                │  ┊│                11*                 │║
+    ║  │                                │  ┊│                                    │║
+    ║  │                                │  ┊│                                    │║
+    ║  │                                │  ┊│                                    │║
+    ║  │              10*               │  ┊│                                    │║
+    ║  │                                │  ┊│                                    │║
+    ║  │                                │  ┊│                                    │║
+    ║  │                                │  ┊│                                    │║
+    ║  │                                │  ┊│                                    │║
+    ║  └────────────────────────────────┘  ┊└────────────────────────────────────┘║
+    ╚══════════════════════════════════════╧══════════════════════════════════════╝
+
+Every layout obeys every direction, even where disobeying would spare a favorite, and no page is left
+blank. Without `--pages`, the story is cut wherever a direction demands a break. Each piece counts for a
+page for every five photos or part of five, but no more than its groups let it fill, and the total is
+rounded up to even at each `new spread` and at the end. If the directions don't allow that count, the
+nearest that they do is used, and the larger on a tie. The pages are then shared among the scenes so as
+to score well.
+
+Directions are refused, with exit code 2, for the first of these that occurs, at its earliest line:
+
+1. N isn't a whole number from 1, or too few photos follow.
+2. Another direction demands a break inside a group.
+3. The photos before a `new spread` can't fill an even number of pages.
+4. They can't be obeyed on the `--pages` given. For the list above, `--pages 4` gets `try --pages 5`.
+
+An album takes about as long with directions as without. It can take a few times as long if they crowd
+dozens of photos onto some pages, or with a large `--top`.
 
 ## What's proved, and what's tested
 
@@ -104,11 +186,19 @@ list as it was read and the page, gap, margin and page count that were asked for
   (or to that half gap) one way, or else one of them is at its limit.
 - A layout whose smallest picture is a favorite is listed after every one whose smallest isn't.
 
+Of the directions, as they were read:
+
+- Every layout is checked against all of them on every run. It's proved that the check is right, and that
+  no layout is handed over for printing without passing it. That none fails it, which would crash the
+  command, is only tested.
+- It's proved that refusals 2 and 3 only happen if no sharing of the photos over pages obeys them, and
+  refusal 4 only if none with that many pages does.
+
 Two things are proved of the search:
 
-- It returns a layout whenever an even share of the photos could go in a single row or column, which is
-  when the gaps between them add up to less than the room on a page. What it returns is handed over for
-  printing.
+- It returns a layout whenever each page's photos could go in a single row or column, which is when the
+  gaps between them add up to less than the room on a page. Without directions that's for an even share,
+  and with them for any sharing that obeys. What it returns is handed over for printing.
 - If any choice among the pages that it proposes keeps the favorites from being the smallest, then the
   first album that it picks does too, however long the album and whatever `--top` is. This goes by its
   own note of each page's smallest picture, which it works out in floating point.
@@ -117,19 +207,27 @@ The proofs are about runs that finish. That the command doesn't crash is only te
 
 - **Which pages are proposed.** Up to six photos are tried in every nesting. With more, the search keeps
   those that score well and those with the smallest ordinary photos. Page breaks stay within three photos
-  of an even share. So it may miss the best layout, one that spares the favorites, or the only one that
-  fits.
+  of an even share. With directions they stay near the sharing that looks best from the favorites, shapes
+  and limits, and a list of up to six photos is tried in every sharing that obeys. So on a longer list it
+  may miss the best layout, one that spares the favorites, or the only one that fits.
 - **The rest of picking albums:** that those notes agree with the exact areas, that each page's proposals
   are passed on unless they're outdone, that a picked album is made of the pages it was judged by and is
   then solved and returned, and that the layouts after the first are the next best. The top layouts and
   their scores are compared with brute force for up to five photos, and for up to nine if no page can get
-  more than four. Picking is also compared with it on albums of up to seven made-up pages.
-- **Reading** the list and the options.
-- **Printing.** test/printed_rules.py checks the first list above again on the printed fractions, and
-  that `--decimals` only rounds them, within the limits and the page.
+  more than four, and for up to six with directions. Picking is also compared with it on albums of up to
+  seven made-up pages.
+- **Reading** the list and the options, and so refusal 1.
+- **Which refusal and line are reported, and the page counts.** Refusals 2 and 3, the allowed counts and
+  the nearest one are compared with brute force for up to nine photos. The count without `--pages` is
+  tested on examples.
+- **Printing.** test/printed_rules.py checks the first list above and the directions again on the printed
+  fractions, and that `--decimals` only rounds them, within the limits and the page.
 - **Drawing.** Each edge of a box is within one character of where the photo's is.
 
 ## The code
+
+`directions` says what each direction means, `breaks` works out where they let pages break and how many
+pages they allow, and `sharing` finds the breaks that are worth trying under them.
 
 `search` shares the photos over the pages, `nesting` proposes rows and columns for each, and `drafts`
 joins those into albums, all judging by the floating-point `sketches` and the favorites' `safety`.
