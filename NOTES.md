@@ -1,12 +1,11 @@
 # Notes
 
 ## Open questions about the spec
-- **Which comes first, a photo's line that can't be read or a direction that's refused?** Such a line
-  ranks with a bad N and too few photos, and the earliest is reported. It counts as a photo, so that a
-  slip in it isn't blamed on the group above.
-- **Is `together forever` a direction with a bad N, or a photo with no proportions?** It's refused with
-  its line either way. It's called a direction if the direction's words are followed by just one more,
-  or by a number, as in `new page 2` and `together 3 photos`.
+- **What if leveling changes whether a favorite is the smallest picture?** The spread is still leveled.
+  The heading's warning and rule 6 go by the leveled sizes, so the same layouts can be printed in another
+  order. One that wasn't chosen is never brought in, even if it would now be the only one to spare them.
+- **What if the taller block can't be made that short, because its gaps would leave a photo no room?**
+  The spread is left alone, without a message, since rules 1 to 3 come first.
 
 ## Rules that must always hold
 1. Every photo appears once, in story order.
@@ -17,6 +16,9 @@
 6. A layout that makes a favorite the smallest picture ranks below every one that doesn't.
 7. No printed layout breaks a direction, even to spare a favorite.
 8. Directions are refused as impossible only if no sharing of the photos could obey them.
+9. Leveling never moves a photo to another page, or rearranges a page's rows and columns.
+10. Leveling never enlarges a photo, or takes more than `--level` off a block's height.
+11. Nothing is leveled without `--level`. With it, the same layouts are chosen, and each keeps its score.
 
 ## Other rules
 - A layout is a page, a spread or a whole album, as `--pages` says. Pages 1 and 2 face each other, then
@@ -59,5 +61,12 @@
 - Directions are refused for the first of these that occurs, at its earliest line: a bad N or too few
   photos, a break inside a group, a `new spread` that can't follow an even number of pages, and a
   `--pages` that isn't allowed.
+- A photo's line that can't be read ranks with a bad N and too few photos, and the earliest is reported.
+  It counts as a photo, so that a slip in it isn't blamed on the group above.
+- A line without proportions is refused as a direction if a direction's words are followed by just one
+  more, or by a number, as in `together forever`, `new page 2` and `together 3 photos`. Otherwise, as in
+  `together at last`, it's refused as a photo.
 - With directions, up to six photos get the best of all the layouts that obey, and a layout is found
   whenever they can be obeyed with few enough photos on each page for one row or one column.
+- Where the exact heights of a spread's blocks differ by `--level` or less, the taller is made exactly as
+  tall as the shorter, with the same gaps, and is centered. `--decimals` rounds afterwards.
