@@ -212,7 +212,12 @@ fn Block.place(self, rect: Rect) -> List<Picture>? {
 }
 
 // The pictures of one page, and the rectangle that they fill together with their gaps.
-pub data Page { bounds: Rect, pictures: List<Picture> }
+pub type Page {
+  pub readonly bounds: Rect,
+  pub readonly pictures: List<Picture>,
+  block: Frozen<Block>,
+}
+  claim @block.shape.allows(@bounds.size) and @bounds.size.is_no_taller(@block.largest)
 
 // Says that the pictures are in the middle of the frame, and as large as it and their limits allow.
 pub spec fn Page.makes_most_of(self, frame: Rect) -> Bool {
@@ -256,5 +261,16 @@ pub fn solve(nest: Nest, run: [Photo], frame: Rect, gap: Spacing) -> Page? {
   }
 
   pictures = try block.place(bounds)
-  Page { bounds, pictures }
+  Page { bounds, pictures, block: Frozen.of(block) }
+}
+
+// Solves the same rows and columns again, around the same center, to be just as tall as `shorter`.
+// Returns none if the gaps then leave no room for one of the photos.
+pub fn Page.shrunk_to(self, shorter: Extent) -> Page? {
+  proved require shorter.is_no_taller(@bounds.size)
+
+  size = @block.shape.as_tall_as(shorter)
+  bounds = @bounds.center(size)
+  pictures = try @block.place(bounds)
+  Page { bounds, pictures, block: @block }
 }
