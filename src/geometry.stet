@@ -96,6 +96,12 @@ pub fn Extent.compare_area(self, other: Extent) -> Int {
   area.compare(other.width.mul(other.height).mul(@scale.mul(@scale)))
 }
 
+// Says that this is taller than the other, but by no more than `step`.
+pub fn Extent.is_slightly_taller(self, other: Extent, step: Spacing) -> Bool {
+  excess = @height.mul(other.scale).sub(other.height.mul(@scale))
+  excess.sign() > 0 and excess.compare(@scale.mul(other.scale).mul_int(step.units)) <= 0
+}
+
 // Returns the nearest float to a length that has this scale.
 pub fn Extent.approximate(self, length: Integer) -> F64 {
   length.divide_to_float(@scale) else panic("a length on a page is finite")

@@ -52,6 +52,11 @@ pub type Layout {
 }
   claim @favorite_is_smallest == has_smallest_favorite(@pages.flat_map(page => page.pictures))
 
+pub fn Layout.new(take pages: List<Page>, score: Size) -> Layout {
+  pictures = pages.flat_map(page => page.pictures)
+  Layout { pages, score, favorite_is_smallest: favorite_is_smallest(pictures) }
+}
+
 // Says that there's a favorite than which no picture has less area.
 pub spec fn has_smallest_favorite(pictures: [Picture]) -> Bool {
   any picture in pictures {
@@ -173,8 +178,7 @@ pub fn Plan.solve(self, story: [Photo], book: Album) -> Layout? {
     start = end
   }
 
-  pictures = pages.flat_map(page => page.pictures)
-  Layout { pages, score: @score, favorite_is_smallest: favorite_is_smallest(pictures) }
+  Layout(pages, @score)
 }
 
 // Says that no layout whose smallest picture is a favorite is above one whose smallest isn't, and
