@@ -6,6 +6,7 @@ import ./album { Album }
 import ./breaks { Breaks }
 import ./directions
 import ./layouts
+import ./leveling
 import ./measure { Count, Sides, Spacing }
 import ./photos { Listing }
 import ./report
@@ -22,6 +23,9 @@ import ./search
 //   together N    the next N photos are on one page
 //   own page [N]  the next N photos, or one, have a page to themselves
 //
+// With --level, where the blocks of photos on two facing pages are almost equally tall, the taller
+// is shrunk to the height of the shorter, so that their top and bottom edges line up.
+//
 // Give every length in the same unit, such as millimeters.
 data Options {
   file: cli.FileOrDash?,
@@ -30,11 +34,16 @@ data Options {
   margin: Spacing?,  // the least space at a page's edges (0 by default)
   pages: Count?,  // how many pages to fill (about one for every five photos by default)
   top: Count = 3,  // how many layouts to print
+  level: Spacing?,  // level facing blocks whose heights differ by this or less (0 by default)
   decimals: report.Decimals?,  // round to this many places, instead of printing exact fractions
 }
 
 Options is cli.Cli {
-  file as "FILE", page as "--page SIZE", gap as "--gap LENGTH", margin as "--margin LENGTH"
+  file as "FILE",
+  page as "--page SIZE",
+  gap as "--gap LENGTH",
+  margin as "--margin LENGTH",
+  level as "--level LENGTH"
 }
 
 type Refusal { exit_code: u8 = 2, message: Text }
@@ -123,11 +132,12 @@ fn run(options: Options) -> Text {
   listing = read_listing(options.file)
   breaks = breaks_in(listing)
   book = album_for(breaks, options)
-  ranked = search.best_layouts(listing.story, breaks, book, options.top)
-  if ranked.is_empty() {
+  chosen = search.best_layouts(listing.story, breaks, book, options.top)
+  if chosen.is_empty() {
     fail Refusal { exit_code: 1, message: "found no layout; try a smaller gap or more pages" }
   }
 
+  ranked = if options.level is some(step) { leveling.level(chosen, step) } else { chosen }
   report.describe(ranked, book, options.decimals)
 }
 

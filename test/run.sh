@@ -27,6 +27,7 @@ expect_text err 'no such file or folder'
 
 expect_exit 0 "$PROGRAM" --help
 expect_text out usage
+expect_text out '--level LENGTH'
 
 code=0
 "$PROGRAM" in --page 302x200 --gap 4 > /dev/full 2> err || code=$?
