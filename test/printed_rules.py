@@ -65,15 +65,21 @@ def bounds_of(rects):
     return Rect(min(lefts), min(tops), max(rights), max(bottoms))
 
 
-def is_tiled(rects, gap):
-    """Says whether the rectangles split, again and again, into aligned parts that are a gap apart."""
+def first_cut(rects, gap):
+    """Returns whether the rectangles are a row, and their two aligned parts that are a gap apart."""
     for cut in range(1, len(rects)):
         a, b = bounds_of(rects[:cut]), bounds_of(rects[cut:])
         is_row = (a.right + gap, a.top, a.bottom) == (b.left, b.top, b.bottom)
         is_column = (a.bottom + gap, a.left, a.right) == (b.top, b.left, b.right)
         if is_row or is_column:
-            return is_tiled(rects[:cut], gap) and is_tiled(rects[cut:], gap)
-    return len(rects) == 1
+            return is_row, rects[:cut], rects[cut:]
+    return None
+
+
+def is_tiled(rects, gap):
+    """Says whether the rectangles split, again and again, into aligned parts that are a gap apart."""
+    cut = first_cut(rects, gap)
+    return all(is_tiled(part, gap) for part in cut[1:]) if cut else len(rects) == 1
 
 
 def check_page(text, page_number, album):
