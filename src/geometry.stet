@@ -60,6 +60,16 @@ pub spec fn Extent.is_no_taller(self, other: Extent) -> Bool {
   at_most(@height.value(), @scale.value(), other.height.value(), other.scale.value())
 }
 
+// Says that taking `step` off this height would leave no more than the other's.
+pub spec fn Extent.is_within_step(self, other: Extent, step: Spacing) -> Bool {
+  lowered = @height.value() - step.units * @scale.value()
+  at_most(lowered, @scale.value(), other.height.value(), other.scale.value())
+}
+
+pub spec fn Extent.is_as_tall(self, other: Extent) -> Bool {
+  @is_no_taller(other) and other.is_no_taller(self)
+}
+
 pub spec fn Extent.fits_in(self, other: Extent) -> Bool {
   @is_no_wider(other) and @is_no_taller(other)
 }
@@ -98,6 +108,8 @@ pub fn Extent.compare_area(self, other: Extent) -> Int {
 
 // Says that this is taller than the other, but by no more than `step`.
 pub fn Extent.is_slightly_taller(self, other: Extent, step: Spacing) -> Bool {
+  claim result == (not @is_no_taller(other) and @is_within_step(other, step))
+
   excess = @height.mul(other.scale).sub(other.height.mul(@scale))
   excess.sign() > 0 and excess.compare(@scale.mul(other.scale).mul_int(step.units)) <= 0
 }

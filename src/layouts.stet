@@ -77,13 +77,23 @@ fn favorite_is_smallest(pictures: [Picture]) -> Bool {
 // Says that a page's pictures have even gaps, and are clear of each other, the margins and the
 // fold.
 pub spec fn is_tidy(page: Page, book: Album, side: album.Side) -> Bool {
-  solver.are_tiled(page.pictures, page.bounds, book.gap)
+  page.gap() == book.gap
+    and book.has_place_for(page.bounds, side)
+    and solver.are_tiled(page.pictures, page.bounds, book.gap)
     and solver.are_apart(page.pictures, book.gap)
     and every picture in page.pictures { book.has_place_for(picture.rect, side) }
 }
 
-// Says that a page's pictures are centered in the place that the margins and the fold leave, and
-// can't be enlarged without running out of it or past a limit.
+// Says that a page's pictures are centered in the place that the margins and the fold leave.
+pub spec fn is_centered(page: Page, book: Album, side: album.Side) -> Bool {
+  any frame: Rect {
+    book.has_place_for(frame, side)
+      and book.is_used_up_by(frame, side)
+      and frame.shares_center(page.bounds)
+  }
+}
+
+// Says that they also can't be enlarged without running out of that place or past a limit.
 pub spec fn is_full_size(page: Page, book: Album, side: album.Side) -> Bool {
   any frame: Rect {
     book.has_place_for(frame, side)
@@ -95,6 +105,7 @@ pub spec fn is_full_size(page: Page, book: Album, side: album.Side) -> Bool {
 fn solve_page(nest: Nest, run: [Photo], book: Album, side: album.Side) -> Page? {
   claim if result is some(page) { page.pictures.map(picture => picture.photo) == run }
   claim if result is some(page) { is_tidy(page, book, side) and is_full_size(page, book, side) }
+  claim if result is some(page) { is_centered(page, book, side) }
   claim every direction: Direction {
     if nest.is_strip(direction)
         and book.fits_strip(direction, run.size)
@@ -116,12 +127,16 @@ pub spec fn photos_on(pages: [Page]) -> [Photo] {
   pages.flat_map(page => page.pictures.map(picture => picture.photo))
 }
 
-// Says that the album's pages show every photo once, in story order, and are tidy and full size.
+// Says that the album's pages show every photo once, in story order, and are tidy and centered.
 pub spec fn Layout.lays_out(self, story: [Photo], book: Album) -> Bool {
   photos_on(@pages) == story
     and @pages.size == book.page_count
     and every index in 0..@pages.size { is_tidy(@pages[index], book, book.side(index)) }
-    and every index in 0..@pages.size { is_full_size(@pages[index], book, book.side(index)) }
+    and every index in 0..@pages.size { is_centered(@pages[index], book, book.side(index)) }
+}
+
+pub spec fn Layout.has_full_pages(self, book: Album) -> Bool {
+  every index in 0..@pages.size { is_full_size(@pages[index], book, book.side(index)) }
 }
 
 // Says that when the album lies open at pages 1 and 2, or 3 and 4, and so on, every picture stops
@@ -141,22 +156,37 @@ pub spec fn Layout.keeps_off_fold(self, book: Album) -> Bool {
   }
 }
 
-// Returns how many pictures come before each page, and then how many there are in all.
-pub fn Layout.starts(self) -> List<Size> {
-  claim result.size == @pages.size + 1
-  claim every index in 0..result.size {
-    result[index] == @pages[..index].sum(page => page.pictures.size)
+// Says that `starts` has how many pictures come before each page, and then how many in all.
+pub spec fn Layout.has_starts(self, starts: [Size]) -> Bool {
+  starts.size == @pages.size + 1 and every index in 0..starts.size {
+    starts[index] == @pages[..index].sum(page => page.pictures.size)
   }
+}
+
+pub fn Layout.starts(self) -> List<Size> {
+  claim @has_starts(result)
 
   var starts: List<Size> = [0]
   for index, page in @pages { starts.push(starts[index] + page.pictures.size) }
   starts
 }
 
+// Says what `obeys` checks, of a layout that needn't have been checked itself.
+pub spec fn Layout.follows(self, directives: [Directive]) -> Bool {
+  any starts: [Size] {
+    @has_starts(starts) and every directive in directives { directive.is_obeyed_by(starts) }
+  }
+}
+
 pub fn Layout.obeys(self, directives: [Directive]) -> Bool {
   claim result == every directive in directives { directive.is_obeyed_by(@starts()) }
+  claim result == @follows(directives)
 
   starts = @starts()
+  prove every other: [Size] {
+    if @has_starts(other) { other == starts }
+  }
+
   directives.all(directive => directive.is_met_by(starts))
 }
 
@@ -164,6 +194,7 @@ pub fn Layout.obeys(self, directives: [Directive]) -> Bool {
 pub fn Plan.solve(self, story: [Photo], book: Album) -> Layout? {
   require @pages.size == book.page_count, @pages.sum(page => page.count) == story.size
   claim if result is some(layout) { layout.lays_out(story, book) and layout.keeps_off_fold(book) }
+  claim if result is some(layout) { layout.has_full_pages(book) }
   claim every direction: Direction {
     if @has_strips_that_fit(direction, book) { result is not none }
   }

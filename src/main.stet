@@ -119,14 +119,24 @@ fn run(options: Options) -> Text {
 
   claim before report.describe(ranked, _, _) {
     any read_listing(_) returned listing {
-      every layout in ranked { layout.obeys(listing.directives) }
+      every layout in ranked { layout.follows(listing.directives) }
+    }
+  }
+
+  // Those are the layouts that were found, with full pages, and only leveled as that was asked for.
+  claim before report.describe(ranked, book, _) {
+    any search.best_layouts(_, _, _, _) returned found {
+      (every layout in found { layout.has_full_pages(book) }) and match options.level {
+        some(step) => leveling.are_leveled(ranked, found, step)
+        none => ranked == found
+      }
     }
   }
 
   // Nothing is rounded unless that was asked for, and layouts that were found are never withheld.
   claim before report.describe(_, _, decimals) { decimals == options.decimals }
   claim after search.best_layouts(_, _, _, _) returned found {
-    found.is_empty() or report.describe(found, _, _) called
+    found.is_empty() or report.describe(_, _, _) called
   }
 
   listing = read_listing(options.file)

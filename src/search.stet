@@ -77,7 +77,8 @@ pub fn best_layouts(story: [Photo], breaks: Breaks, book: Album, wanted: Count) 
   require book.page_count <= story.size, book.has_room()
   require breaks.photo_count() == story.size, breaks.allows(book.page_count)
   claim every layout in result { layout.lays_out(story, book) and layout.keeps_off_fold(book) }
-  claim every layout in result { layout.obeys(breaks.directives) }
+  claim every layout in result { layout.has_full_pages(book) }
+  claim every layout in result { layout.follows(breaks.directives) }
   claim layouts.is_ranked(result) and result.size <= wanted
   claim every direction: Direction {
     if breaks.directives.is_empty()
@@ -104,6 +105,8 @@ pub fn best_layouts(story: [Photo], breaks: Breaks, book: Album, wanted: Count) 
 
   var found = List<Layout>()
   for plan in best_plans(runs, story, book, wanted) {
+    invariant every layout in found { layout.has_full_pages(book) }
+
     if plan.solve(story, book) is some(layout) { found.push(layout) }
   }
 

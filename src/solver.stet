@@ -64,6 +64,12 @@ pub spec fn are_tiled(pictures: [Picture], whole: Rect, gap: Spacing) -> Bool {
   }
 }
 
+// Says that no picture is wider or taller than it was.
+pub spec fn are_no_larger(pictures: [Picture], before: [Picture]) -> Bool {
+  pictures.size == before.size
+    and every i in 0..pictures.size { pictures[i].rect.size.fits_in(before[i].rect.size) }
+}
+
 // Says that pictures which together have this size can't be enlarged: they span the room, or one of
 // them has reached its limit.
 pub spec fn cannot_grow(pictures: [Picture], size: Extent, room: Extent) -> Bool {
@@ -112,6 +118,30 @@ spec fn Block.photos(self) -> [Photo] {
 spec fn Block.is_strip(self, direction: Direction) -> Bool {
   :pair(own, first, second) = @parts else return true
   own == direction and first.is_strip(direction) and second.is_strip(direction)
+}
+
+// Says that the pictures fill `whole` in this block's own rows and columns.
+spec fn Block.is_placed(self, pictures: [Picture], whole: Rect) -> Bool {
+  @shape.allows(whole.size) and match @parts {
+    :photo(photo) => pictures.size == 1 and pictures[0].photo == photo and pictures[0].rect == whole
+    :pair(direction, first, second) => {
+      count = first.photos().size
+      count <= pictures.size and any a: Rect {
+        any b: Rect {
+          whole.is_cut_into(a, b, direction, @gap)
+            and first.is_placed(pictures[..count], a)
+            and second.is_placed(pictures[count..], b)
+        }
+      }
+    }
+  }
+}
+
+// Says that the block can be placed in that much room, with some for every photo.
+spec fn Block.has_room_in(self, size: Extent) -> Bool {
+  any pictures: [Picture] {
+    any whole: Rect { @is_placed(pictures, whole) and whole.size.fits_in(size) }
+  }
 }
 
 fn Block.of_photo(photo: Photo, room: Extent, gap: Spacing) -> Block {
@@ -173,10 +203,12 @@ fn Block.place(self, rect: Rect) -> List<Picture>? {
 
   claim if result is some(pictures) { rect.size.is_positive() and are_apart(pictures, @gap) }
   claim if result is some(pictures) { are_tiled(pictures, rect, @gap) }
+  claim if result is some(pictures) { @is_placed(pictures, rect) }
   claim if result is some(pictures) and @largest.fits_in(rect.size) {
     cannot_grow(pictures, rect.size, @room)
   }
 
+  claim if @has_room_in(rect.size) { result is not none }
   claim every direction: Direction {
     if @is_strip(direction) and rect.size.has_thickness(direction) { result is not none }
   }
@@ -197,11 +229,13 @@ fn Block.place(self, rect: Rect) -> List<Picture>? {
       proof geometry.rest_fits(rect, a, b, @shape, first.shape, second.shape, direction, @gap)
       proof thickness_chains(a.size, rect.size, @largest, first.largest, direction)
       proof thickness_chains(b.size, rect.size, @largest, second.largest, direction)
+      proof parts_have_room(self, rect, a, b)
       in_a = try first.place(a)
       in_b = try second.place(b)
       proof geometry.parts_stay_inside(rect, a, b, direction, @gap)
       proof pictures_combine(rect, a, b, in_a, in_b, @gap)
       proof tilings_combine(rect, a, b, direction, in_a, in_b, @gap)
+      proof placings_combine(self, rect, a, b, in_a, in_b)
       proof part_is_at_its_largest(first, a, rect, @largest, direction)
       proof part_is_at_its_largest(second, b, rect, @largest, direction)
       proof part_stops_whole(in_a, a, rect, @room)
@@ -217,7 +251,24 @@ pub type Page {
   pub readonly pictures: List<Picture>,
   block: Frozen<Block>,
 }
-  claim @block.shape.allows(@bounds.size) and @bounds.size.is_no_taller(@block.largest)
+  claim @pictures.map(picture => picture.photo) == @block.photos()
+  claim @block.is_placed(@pictures, @bounds) and @bounds.size.is_no_taller(@block.largest)
+
+pub spec fn Page.gap(self) -> Spacing { @block.gap }
+
+// Says that both pages have the same photos, in the same rows and columns, with the same gaps.
+pub spec fn Page.is_arranged_like(self, other: Page) -> Bool {
+  @pictures.map(picture => picture.photo) == other.pictures.map(picture => picture.photo)
+    and other.block.is_placed(@pictures, @bounds)
+    and @gap() == other.gap()
+}
+
+// Says that the page's rows and columns can have that height, with some room for every photo.
+pub spec fn Page.can_be_as_tall(self, size: Extent) -> Bool {
+  any other: Page {
+    other.is_arranged_like(self) and other.bounds.size.is_as_tall(size)
+  }
+}
 
 // Says that the pictures are in the middle of the frame, and as large as it and their limits allow.
 pub spec fn Page.makes_most_of(self, frame: Rect) -> Bool {
@@ -235,6 +286,7 @@ pub fn solve(nest: Nest, run: [Photo], frame: Rect, gap: Spacing) -> Page? {
   claim if result is some(page) { are_apart(page.pictures, gap) }
   claim if result is some(page) { are_tiled(page.pictures, page.bounds, gap) }
   claim if result is some(page) { page.makes_most_of(frame) }
+  claim if result is some(page) { frame.holds(page.bounds) and page.gap() == gap }
   claim every direction: Direction {
     if nest.is_strip(direction) and frame.size.fits_strip(direction, run.size, gap) {
       result is not none
@@ -268,9 +320,31 @@ pub fn solve(nest: Nest, run: [Photo], frame: Rect, gap: Spacing) -> Page? {
 // Returns none if the gaps then leave no room for one of the photos.
 pub fn Page.shrunk_to(self, shorter: Extent) -> Page? {
   proved require shorter.is_no_taller(@bounds.size)
+  claim (result is not none) == @can_be_as_tall(shorter)
+  claim if result is some(page) { page.bounds.size.is_as_tall(shorter) }
+  claim if result is some(page) {
+    @bounds.shares_center(page.bounds) and @bounds.holds(page.bounds)
+  }
+
+  claim if result is some(page) { page.is_arranged_like(self) }
+  claim if result is some(page) { are_no_larger(page.pictures, @pictures) }
+  claim if result is some(page) {
+    are_tiled(page.pictures, page.bounds, @gap())
+      and are_apart(page.pictures, @gap())
+      and every picture in page.pictures { page.bounds.holds(picture.rect) }
+  }
 
   size = @block.shape.as_tall_as(shorter)
   bounds = @bounds.center(size)
+  proof geometry.same_size_is_allowed(@block.shape, size, bounds.size)
+  proof geometry.fitting_chains(bounds.size, size, shorter)
+  proof geometry.fitting_chains(shorter, size, bounds.size)
+  proof geometry.fitting_chains(bounds.size, shorter, @bounds.size)
+  proof geometry.fitting_chains(bounds.size, @bounds.size, @block.largest)
+  proof geometry.fitting_chains(size, shorter, @bounds.size)
+  proof geometry.sides_grow_together(@block.shape, size, @bounds.size)
+  proof height_gives_room(self, shorter, bounds.size)
   pictures = try @block.place(bounds)
+  proof pictures_shrink_with_block(@block, pictures, bounds, @pictures, @bounds)
   Page { bounds, pictures, block: @block }
 }

@@ -186,3 +186,13 @@ proof fn thickness_carries_over(a: Extent, b: Extent, direction: Direction) {
     b.has_thickness(direction)
   }
 }
+
+pub proof fn centering_chains(a: Rect, b: Rect, c: Rect) {
+  require a.shares_center(b), b.shares_center(c)
+  claim a.shares_center(c)
+}
+
+pub proof fn step_carries_over(a: Extent, b: Extent, c: Extent, step: Spacing) {
+  require a.is_within_step(b, step), b.is_no_taller(c)
+  claim a.is_within_step(c, step)
+}

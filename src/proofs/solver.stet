@@ -113,3 +113,146 @@ proof fn strip_adds_up(block: Block, direction: Direction) {
     geometry.strips_join(block.shape, a.shape, b.shape, a_gaps, b_gaps, direction, gap)
   }
 }
+
+proof fn placings_combine(
+  block: Block,
+  whole: Rect,
+  a: Rect,
+  b: Rect,
+  in_a: [Picture],
+  in_b: [Picture],
+) {
+  require block.shape.allows(whole.size)
+  require block.parts is :pair(direction, first, second)
+    and whole.is_cut_into(a, b, direction, block.gap)
+    and in_a.size == first.photos().size
+    and first.is_placed(in_a, a)
+    and second.is_placed(in_b, b)
+  claim block.is_placed(in_a + in_b, whole)
+
+  prove (in_a + in_b)[..in_a.size] == in_a and (in_a + in_b)[in_a.size..] == in_b
+}
+
+// The parts of a row are as tall as it is, and those of a column as wide.
+proof fn parts_thin_with_whole(
+  small: Rect,
+  a: Rect,
+  b: Rect,
+  large: Rect,
+  c: Rect,
+  d: Rect,
+  direction: Direction,
+  gap: Spacing,
+) {
+  require small.is_cut_into(a, b, direction, gap), large.is_cut_into(c, d, direction, gap)
+  require small.size.fits_in(large.size)
+  claim is_no_thicker(a.size, c.size, direction) and is_no_thicker(b.size, d.size, direction)
+
+  thickness_chains(a.size, small.size, large.size, c.size, direction)
+  thickness_chains(b.size, small.size, large.size, d.size, direction)
+}
+
+proof fn halves_are_no_larger(pictures: [Picture], before: [Picture], count: Int) {
+  require 0 <= count <= pictures.size, count <= before.size
+  require are_no_larger(pictures[..count], before[..count])
+  require are_no_larger(pictures[count..], before[count..])
+  claim are_no_larger(pictures, before)
+
+  prove every i in count..pictures.size { pictures[i].rect.size.fits_in(before[i].rect.size) } by {
+    prove pictures[count..][i - count].rect.size.fits_in(before[count..][i - count].rect.size)
+  }
+}
+
+// Says that `a` and `b` are the rectangles that `is_placed` promises for a pair's parts.
+spec fn Block.is_cut(self, pictures: [Picture], whole: Rect, a: Rect, b: Rect) -> Bool {
+  :pair(direction, first, second) = @parts else return false
+  count = first.photos().size
+  count <= pictures.size
+    and whole.is_cut_into(a, b, direction, @gap)
+    and first.is_placed(pictures[..count], a)
+    and second.is_placed(pictures[count..], b)
+}
+
+proof fn pictures_shrink_with_block(
+  block: Block,
+  pictures: [Picture],
+  small: Rect,
+  before: [Picture],
+  large: Rect,
+) {
+  require block.is_placed(pictures, small), block.is_placed(before, large)
+  require small.size.is_no_wider(large.size) or small.size.is_no_taller(large.size)
+  claim are_no_larger(pictures, before)
+
+  geometry.sides_grow_together(block.shape, small.size, large.size)
+  if block.parts is :pair(direction, first, second) {
+    count = first.photos().size
+    prove every a: Rect {
+      every b: Rect {
+        every c: Rect {
+          every d: Rect {
+            if block.is_cut(pictures, small, a, b) and block.is_cut(before, large, c, d) {
+              are_no_larger(pictures, before)
+            }
+          }
+        }
+      }
+    } by {
+      parts_thin_with_whole(small, a, b, large, c, d, direction, block.gap)
+      pictures_shrink_with_block(first, pictures[..count], a, before[..count], c)
+      pictures_shrink_with_block(second, pictures[count..], b, before[count..], d)
+      halves_are_no_larger(pictures, before, count)
+    }
+  }
+}
+
+proof fn placing_shows_room(block: Block, pictures: [Picture], whole: Rect, size: Extent) {
+  require block.is_placed(pictures, whole), block.shape.allows(size)
+  require whole.size.is_no_wider(size) or whole.size.is_no_taller(size)
+  claim block.has_room_in(size)
+
+  geometry.sides_grow_together(block.shape, whole.size, size)
+}
+
+proof fn parts_have_room(block: Block, large: Rect, c: Rect, d: Rect) {
+  require block.parts is :pair(direction, first, second)
+    and large.is_cut_into(c, d, direction, block.gap)
+    and first.shape.allows(c.size)
+    and second.shape.allows(d.size)
+  claim if block.has_room_in(large.size) and block.parts is :pair(_, first, second) {
+    first.has_room_in(c.size) and second.has_room_in(d.size)
+  }
+
+  if block.parts is :pair(direction, first, second) {
+    count = first.photos().size
+    prove every pictures: [Picture] {
+      every small: Rect {
+        every a: Rect {
+          every b: Rect {
+            if block.is_cut(pictures, small, a, b) and small.size.fits_in(large.size) {
+              first.has_room_in(c.size) and second.has_room_in(d.size)
+            }
+          }
+        }
+      }
+    } by {
+      parts_thin_with_whole(small, a, b, large, c, d, direction, block.gap)
+      placing_shows_room(first, pictures[..count], a, c.size)
+      placing_shows_room(second, pictures[count..], b, d.size)
+    }
+  }
+}
+
+proof fn height_gives_room(page: Page, shorter: Extent, size: Extent) {
+  require page.block.shape.allows(size), shorter.is_no_taller(size)
+  claim if page.can_be_as_tall(shorter) { page.block.has_room_in(size) }
+
+  prove every other: Page {
+    if other.is_arranged_like(page) and other.bounds.size.is_as_tall(shorter) {
+      page.block.has_room_in(size)
+    }
+  } by {
+    geometry.fitting_chains(other.bounds.size, shorter, size)
+    placing_shows_room(page.block, other.pictures, other.bounds, size)
+  }
+}
