@@ -183,10 +183,6 @@ pub fn Layout.obeys(self, directives: [Directive]) -> Bool {
   claim result == @follows(directives)
 
   starts = @starts()
-  prove every other: [Size] {
-    if @has_starts(other) { other == starts }
-  }
-
   directives.all(directive => directive.is_met_by(starts))
 }
 

@@ -13,9 +13,6 @@ proof fn shrunk_stays_in_place(page: Page, before: Page) {
     }
   } by {
     album.contents_have_place(book, side, before.bounds, page.bounds)
-    prove every picture in page.pictures { book.has_place_for(picture.rect, side) } by {
-      album.contents_have_place(book, side, page.bounds, picture.rect)
-    }
   }
 
   prove every frame: Rect {
@@ -54,7 +51,5 @@ proof fn pages_keep_layout_valid(layout: Layout, found: Layout) {
   prove every count in 0..=pages.size {
     pages[..count].sum(page => page.pictures.size)
       == before[..count].sum(page => page.pictures.size)
-  } by {
-    same_pages_tell_same_story(pages, before, count)
   }
 }

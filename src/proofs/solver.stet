@@ -149,18 +149,9 @@ proof fn parts_thin_with_whole(
   claim is_no_thicker(a.size, c.size, direction) and is_no_thicker(b.size, d.size, direction)
 
   thickness_chains(a.size, small.size, large.size, c.size, direction)
+
+  // The same holds of the second part.
   thickness_chains(b.size, small.size, large.size, d.size, direction)
-}
-
-proof fn halves_are_no_larger(pictures: [Picture], before: [Picture], count: Int) {
-  require 0 <= count <= pictures.size, count <= before.size
-  require are_no_larger(pictures[..count], before[..count])
-  require are_no_larger(pictures[count..], before[count..])
-  claim are_no_larger(pictures, before)
-
-  prove every i in count..pictures.size { pictures[i].rect.size.fits_in(before[i].rect.size) } by {
-    prove pictures[count..][i - count].rect.size.fits_in(before[count..][i - count].rect.size)
-  }
 }
 
 // Says that `a` and `b` are the rectangles that `is_placed` promises for a pair's parts.
@@ -201,7 +192,6 @@ proof fn pictures_shrink_with_block(
       parts_thin_with_whole(small, a, b, large, c, d, direction, block.gap)
       pictures_shrink_with_block(first, pictures[..count], a, before[..count], c)
       pictures_shrink_with_block(second, pictures[count..], b, before[count..], d)
-      halves_are_no_larger(pictures, before, count)
     }
   }
 }
@@ -238,6 +228,8 @@ proof fn parts_have_room(block: Block, large: Rect, c: Rect, d: Rect) {
     } by {
       parts_thin_with_whole(small, a, b, large, c, d, direction, block.gap)
       placing_shows_room(first, pictures[..count], a, c.size)
+
+      // The same holds of the second part.
       placing_shows_room(second, pictures[count..], b, d.size)
     }
   }
@@ -252,7 +244,6 @@ proof fn height_gives_room(page: Page, shorter: Extent, size: Extent) {
       page.block.has_room_in(size)
     }
   } by {
-    geometry.fitting_chains(other.bounds.size, shorter, size)
     placing_shows_room(page.block, other.pictures, other.bounds, size)
   }
 }
