@@ -3,7 +3,7 @@
 ## Open questions about the spec
 - **What if leveling changes whether a favorite is the smallest picture?** The spread is still leveled.
   The heading's warning and rule 6 go by the leveled sizes, so the same layouts can be printed in another
-  order. One that wasn't chosen is never brought in, even if it would now be the only one to spare them.
+  order. One that wasn't chosen is never brought in, even if it alone would now spare the favorites.
 - **What if the taller block can't be made that short, because its gaps would leave a photo no room?**
   The spread is left alone, without a message, since rules 1 to 3 come first.
 
@@ -68,5 +68,3 @@
   `together at last`, it's refused as a photo.
 - With directions, up to six photos get the best of all the layouts that obey, and a layout is found
   whenever they can be obeyed with few enough photos on each page for one row or one column.
-- Where the exact heights of a spread's blocks differ by `--level` or less, the taller is made exactly as
-  tall as the shorter, with the same gaps, and is centered. `--decimals` rounds afterwards.

@@ -77,6 +77,7 @@ score of 100 would mean full pages, with ordinary photos of one size and favorit
 | `--margin LENGTH` | the least space at a page's edges | 0 |
 | `--pages N` | how many pages to fill; 1 is a single page with no fold | two for every ten photos, or as the directions need |
 | `--top N` | the most layouts to print | 3 |
+| `--level LENGTH` | line up facing blocks of photos whose heights differ by this or less | 0 |
 | `--decimals N` | round the printed numbers to this many places | exact fractions |
 
 `--decimals` prints the same layouts in the same order. It rounds each length to the nearest, but never
@@ -88,6 +89,30 @@ It exits with 1 if it finds no layout, 2 for a mistake in the list or the option
 lost, and 141 if a pipe was closed. An album of 100 photos takes under a second, and one of 1,000 a few
 seconds. A thousand photos on one page can take minutes. With favorites, a large `--top` is costly too:
 100 layouts of 100 photos take some 20 to 30 seconds and 400 MB, and thousands can use up the memory.
+
+## Leveling facing pages
+
+In the spread above, the block of photos on the left is under 2 mm taller than the one on the right, and
+the step at the fold looks like a mistake. With `--level 15`, both run from 10 to 290, and page 1 is:
+
+    Page 1, left of the fold
+    photo      x           y         width      height
+    1 arrival  115/124     10        116 53/62  77 28/31
+    2 bouquet  122 97/124  10        51 29/31   77 28/31
+    3 aisle    179 89/124  10        116 53/62  77 28/31
+    4* vows    115/124     92 28/31  295 20/31  197 3/31
+    Leftover margin: left 115/124, right 3 53/124, top 10, bottom 10
+
+Where the heights of a spread's two blocks differ by LENGTH or less, the taller is made exactly as tall as
+the shorter. It keeps its rows, columns and gaps, gets narrower to suit, and is centered. The shorter one
+stays as it is. The exact heights are compared, and `--decimals` rounds afterwards.
+
+A spread with a larger difference is left alone, and so is a page that faces no other. So is a spread whose
+taller block can't be that short, because its gaps would leave one of its photos no room.
+
+The same layouts are printed as without `--level`, each with the score that it had. But leveling can change
+whether a favorite is the smallest picture. The heading's warning goes by the leveled sizes, and layouts
+with it still come last, so the order can change.
 
 ## An album in scenes
 
@@ -182,15 +207,24 @@ list as it was read and the page, gap, margin and page count that were asked for
   cut. No two overlap.
 - Every photo is on its own page, inside the margins and at least half a gap from the fold, which is at
   the right edge of an odd page and the left edge of an even one.
-- A page's photos are centered, and as large as their nesting can be: they reach from margin to margin
-  (or to that half gap) one way, or else one of them is at its limit.
+- A page's photos are centered. Unless they were leveled, they're as large as their nesting can be: they
+  reach from margin to margin (or to that half gap) one way, or else one of them is at its limit.
 - A layout whose smallest picture is a favorite is listed after every one whose smallest isn't.
+
+Of leveling, it's proved that:
+
+- The layouts handed over are those that the search found, with their scores. Without `--level`, they're
+  unchanged and in the same order.
+- Every page keeps its photos, its rows and columns and its center. No photo gets wider or taller, and no
+  block loses more than LENGTH of its height.
+- A block that's taller than the one it faces, by LENGTH or less, ends up exactly as tall, if its rows and
+  columns can have that height at all. Every other page is unchanged.
 
 Of the directions, as they were read:
 
-- Every layout is checked against all of them on every run. It's proved that the check is right, and that
-  no layout is handed over for printing without passing it. That none fails it, which would crash the
-  command, is only tested.
+- Every layout is checked against all of them on every run. It's proved that the check is right, that no
+  layout is handed over for printing without passing it, and that it still obeys once it's leveled. That
+  none fails the check, which would crash the command, is only tested.
 - It's proved that refusals 2 and 3 only happen if no sharing of the photos over pages obeys them, and
   refusal 4 only if none with that many pages does.
 
@@ -198,7 +232,8 @@ Two things are proved of the search:
 
 - It returns a layout whenever each page's photos could go in a single row or column, which is when the
   gaps between them add up to less than the room on a page. Without directions that's for an even share,
-  and with them for any sharing that obeys. What it returns is handed over for printing.
+  and with them for any sharing that obeys. What it returns is handed over for printing, after any
+  leveling.
 - If any choice among the pages that it proposes keeps the favorites from being the smallest, then the
   first album that it picks does too, however long the album and whatever `--top` is. This goes by its
   own note of each page's smallest picture, which it works out in floating point.
@@ -221,7 +256,8 @@ The proofs are about runs that finish. That the command doesn't crash is only te
   the nearest one are compared with brute force for up to nine photos. The count without `--pages` is
   tested on examples.
 - **Printing.** test/printed_rules.py checks the first list above and the directions again on the printed
-  fractions, and that `--decimals` only rounds them, within the limits and the page.
+  fractions, and that `--decimals` only rounds them, within the limits and the page. test/leveling.py
+  levels the printed pages itself, and compares them with what `--level` prints.
 - **Drawing.** Each edge of a box is within one character of where the photo's is.
 
 ## The code
@@ -231,5 +267,5 @@ pages they allow, and `sharing` finds the breaks that are worth trying under the
 
 `search` shares the photos over the pages, `nesting` proposes rows and columns for each, and `drafts`
 joins those into albums, all judging by the floating-point `sketches` and the favorites' `safety`.
-`solver` and `geometry` then solve the chosen ones exactly, `layouts` ranks them, and `report` and
-`drawing` print them.
+`solver` and `geometry` then solve the chosen ones exactly, `layouts` ranks them, `leveling` lines up
+their facing pages, and `report` and `drawing` print them.
