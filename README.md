@@ -198,66 +198,68 @@ dozens of photos onto some pages, or with a large `--top`.
 
 ## What's proved, and what's tested
 
-These are proved of the exact rectangles of every layout that's handed over for printing, given the
-list as it was read and the page, gap, margin and page count that were asked for:
+The proofs start from the list and the options as they were read, and end at the exact rectangles, before
+they're rounded, printed or drawn. They're about runs that finish without crashing.
+
+Of every layout, it's proved that:
 
 - Every photo appears once, in story order: on a page, each is left of or above all the later ones.
 - Every photo keeps its exact proportions, and neither of its sides is longer than its limit.
 - A page's photos form nested rows and columns whose edges line up, with exactly one gap at every
   cut. No two overlap.
-- Every photo is on its own page, inside the margins and at least half a gap from the fold, which is at
+- Every photo is inside its page's margins, and at least half a gap from the fold, which is at
   the right edge of an odd page and the left edge of an even one.
-- A page's photos are centered. Unless they were leveled, they're as large as their nesting can be: they
-  reach from margin to margin (or to that half gap) one way, or else one of them is at its limit.
+- A page's photos are centered in the room that those margins and that half gap leave. Unless they were
+  leveled, they're as large as their rows and columns can be: they fill that room's width or its height, or
+  else one of them is at its limit.
 - A layout whose smallest picture is a favorite is listed after every one whose smallest isn't.
 
 Of leveling, it's proved that:
 
-- The layouts handed over are those that the search found, with their scores. Without `--level`, they're
-  unchanged and in the same order.
+- It adds no layout, drops none and changes no score. Without `--level`, the layouts are just as the search
+  found them, in the same order.
 - Every page keeps its photos, its rows and columns and its center. No photo gets wider or taller, and no
   block loses more than LENGTH of its height.
 - A block that's taller than the one it faces, by LENGTH or less, ends up exactly as tall, if its rows and
-  columns can have that height at all. Every other page is unchanged.
+  columns can have that height at all. No other page changes.
 
-Of the directions, as they were read:
+Of the directions, it's proved that:
 
-- Every layout is checked against all of them on every run. It's proved that the check is right, that no
-  layout is handed over for printing without passing it, and that it still obeys once it's leveled. That
-  none fails the check, which would crash the command, is only tested.
-- It's proved that refusals 2 and 3 only happen if no sharing of the photos over pages obeys them, and
+- No layout breaks one, leveled or not. That's because every layout is checked on every run, by a check
+  that's proved right. One that failed it would crash the command, and that none does is only tested.
+- Refusals 2 and 3 above only happen if no way of sharing the photos over pages obeys the directions, and
   refusal 4 only if none with that many pages does.
 
-Two things are proved of the search:
+Of the search, it's proved that:
 
-- It returns a layout whenever each page's photos could go in a single row or column, which is when the
-  gaps between them add up to less than the room on a page. Without directions that's for an even share,
-  and with them for any sharing that obeys. What it returns is handed over for printing, after any
-  leveling.
-- If any choice among the pages that it proposes keeps the favorites from being the smallest, then the
-  first album that it picks does too, however long the album and whatever `--top` is. This goes by its
-  own note of each page's smallest picture, which it works out in floating point.
+- It finds a layout whenever each page's photos could go in a single row or column, which is when the gaps
+  between them add up to less than the room on a page. Without directions that's for an even share of the
+  photos, and with them for any sharing that obeys. What it finds is never withheld.
+- One of its steps spares the favorites if it can. The search proposes several versions of each page, and
+  then picks among them. If any pick keeps the favorites from being the smallest, its first pick does,
+  whatever `--top` is. That goes by approximate areas, before any leveling, so it isn't proved of the first
+  layout that's printed.
 
-The proofs are about runs that finish. That the command doesn't crash is only tested, and so are these:
+These are only tested:
 
-- **Which pages are proposed.** Up to six photos are tried in every nesting. With more, the search keeps
-  those that score well and those with the smallest ordinary photos. Page breaks stay within three photos
-  of an even share. With directions they stay near the sharing that looks best from the favorites, shapes
-  and limits, and a list of up to six photos is tried in every sharing that obeys. So on a longer list it
-  may miss the best layout, one that spares the favorites, or the only one that fits.
-- **The rest of picking albums:** that those notes agree with the exact areas, that each page's proposals
-  are passed on unless they're outdone, that a picked album is made of the pages it was judged by and is
-  then solved and returned, and that the layouts after the first are the next best. The top layouts and
-  their scores are compared with brute force for up to five photos, and for up to nine if no page can get
+- **Reading** the list and the options, and so refusal 1.
+- **That a good list gets an answer:** it isn't refused for some other reason before the search starts, and
+  the command doesn't crash.
+- **Which pages are proposed.** A page of up to six photos is tried in every nesting of rows and columns.
+  With more, the search keeps those that score well and those with the smallest ordinary photos. Page breaks
+  stay within three photos of an even share. With directions they stay near the sharing that looks best from
+  the favorites, shapes and limits, and a list of up to six photos is tried in every sharing that obeys. So
+  on a longer list it may miss the best layout, one that spares the favorites, or the only one that fits.
+- **The scores, and that the printed layouts are the best** that the proposed pages can make, as many as
+  `--top` asks for. They're compared with brute force for up to five photos, for up to nine if no page can get
   more than four, and for up to six with directions. Picking is also compared with it on albums of up to
   seven made-up pages.
-- **Reading** the list and the options, and so refusal 1.
 - **Which refusal and line are reported, and the page counts.** Refusals 2 and 3, the allowed counts and
   the nearest one are compared with brute force for up to nine photos. The count without `--pages` is
   tested on examples.
-- **Printing.** test/printed_rules.py checks the first list above and the directions again on the printed
-  fractions, and that `--decimals` only rounds them, within the limits and the page. test/leveling.py
-  levels the printed pages itself, and compares them with what `--level` prints.
+- **Printing.** test/printed_rules.py checks the rules for every layout, and the directions, again on the
+  printed fractions, and that `--decimals` only rounds them, within the limits and the page.
+  test/leveling.py levels the printed pages itself, and compares them with what `--level` prints.
 - **Drawing.** Each edge of a box is within one character of where the photo's is.
 
 ## The code
