@@ -43,3 +43,40 @@ the list, and the options are `--page 300x300 --gap 5 --top 1` unless others are
    the spread is left alone, without a message, and they're 221 1/4 by 147 1/2. That's the second open question in
    NOTES.md. Should there be a least size?
 8. **`--top` has no limit, and costs much memory.** `--top 1000` took 800 MB for 20 photos with favorites.
+
+## 2027-01-08, at a8a5d06: no bug found
+
+This review looked where the one above didn't: at crowded pages, longer lists with directions, and lost output.
+
+### What was tried
+- 4,000 lists of 10 to 70 photos with directions, against a separate model. Every refusal's line, suggested count
+  and default page count agreed. In the 1,759 that were laid out, the scores and warnings matched the printed
+  rectangles, no layout was printed twice, and each label was drawn in its place or listed as too small.
+- 378 pages of 8 to 100 like photos against plain grids, and 800 pages of 8 to 60 photos against plain rows and
+  columns. One of each scored over 3 points less than the plain layout.
+- 200 albums of 4 to 10 scenes. Adding directions never gained more than 1.3 points, or removed a warning.
+- 300 pages in other units and turned on their side, which kept their scores. Of 400 lists with very wide gaps, 111
+  got no layout, and none of those got one in reverse order or with a direction.
+- Albums of 1,000 photos on 60 to 800 pages, with pixel sizes, ties, limits and many favorites. The slowest took
+  17 seconds.
+- A full disk, a file size limit, closed input and output, slow pipes and a single processor. A lost layout always
+  exited with 3, though `--help` to a full disk exits with 101.
+
+### For the owner to decide
+These go on from the eight above, and are written the same way.
+
+9. **A large contact sheet can miss the plain grid.** 49 lines of `1:1` with
+   `--page 300x300 --gap 12 --pages 1 --top 1` get squares from 20.6 to 59.8 wide, and a score of 72.0. Seven rows of
+   seven would all be 32 4/7 wide, and score 76.0. With `--gap 10` that grid is found, but 121 squares then run from
+   4.7 to 29.0. README.md says that the best layout may be missed. Should a plain grid always be tried?
+10. **Any direction lets photos with small limits pile up on a page.** 60 lines of `1:1 max=40` and then 40 of `3:2`
+    get at most 6 photos on a page. With `new page` at the top, which asks for nothing new, one page gets 42, and the
+    score rises from 25.4 to 47.4. It can cost more than README.md's "a few times as long", too. With `--gap 0`, 250
+    of `3:2 max=10 / 2:3 max=10` and then 250 of `3:2 / 2:3` take 0.6 seconds. With `new page` they take 14, and one
+    page gets 500 photos. Should there be a limit on how many photos a page gets unasked?
+11. **A misspelled limit before the proportions is ignored, without a message.** `kiss max = 100 3:2` and
+    `kiss max 100 3:2` print the photo 300 wide, though `kiss 3:2 max 100` is refused. Likewise `kiss (3:2) rings 1:1`
+    is one square photo, though NOTES.md refuses a name that has proportions in it. This goes with point 3.
+12. **Point 4 is far less rare if the limits are small.** `3:2 max=40 / 4:5 * max=40 / 4:5 * max=40` gains the warning
+    with `--level 15`, and both favorites lose over half of their area. The warning was also gained by 32 of 200
+    albums of 40 photos on 20 pages, all with `max=40`, but by none with `max=60`.
