@@ -546,3 +546,16 @@ test "a --level that's negative or can't be read is refused" with scenarios {
       == refusal("{message} (see --help)")
   })
 }
+
+fn expect_refused(list: Str, line_number: Int, advice: Str) {
+  outcome = run_command("--page 300x300 --gap 5 --top 1", input: list)
+  expect outcome.exit_code == 2 and outcome.stdout == ""
+  expect outcome.stderr.starts_with("album: line {line_number}: ")
+  expect outcome.stderr.contains(advice)
+}
+
+test "a photo that's numbered with # is refused, and not left out" with scenarios {
+  with_tool(() => {
+    expect_refused("# Church\n#1 arrival 3:2\n#2 vows 3:2 *\nkiss 2:3\n", 2, "leave out the #")
+  })
+}
