@@ -207,3 +207,21 @@ test "the earliest of several mistakes is reported" {
   )
   expect read_list(list) fails BadLine { line_number: found, .. } and found == line_number
 }
+
+test "however its name starts, a photo is read or refused, unless it's commented out" {
+  (indent, rest) = (each("", " \u{a0}"), each("3:2", "kiss 600x400 * max=90", "3:2 tall # old"))
+  visible = List.filled_by(94, index => Char(u8(33 + index)))
+  for first in visible {
+    for second in visible {
+      // The group is only complete if the last line counts as a photo.
+      list = "together 2\n1:1\n{indent}{first}{second} {rest}"
+      is_left_out = (read_list(list).story.size < 2) catch e { e.line_number != 3 }
+      expect is_left_out == (first == '#' and not second.is_digit())
+    }
+  }
+}
+
+test "a numbered comment needs no space, if no later word is proportions" {
+  comment = each("#1", "#1 Getting ready", "#3:2", "#3:2 favorite", "#2 Church (14:30)", "# 1 3:2")
+  expect read_list(comment) == Listing {}
+}
