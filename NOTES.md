@@ -49,6 +49,8 @@
 - A line of the list ends in LF, CR LF, CR or any other Unicode line break, any Unicode space parts
   its words, and byte-order marks are ignored. It's a comment if it starts with `#`, and later in a
   line a comment starts at a `#` that stands alone.
+- But a line that starts with `#` and a digit is refused if any later word is proportions, even one
+  after a lone `#`.
 - A line is refused if the photo's name has proportions, `*`, `max=` or the word `favorite` in it,
   in capitals or not.
 - The directions are `new page`, `new spread`, `together N` and `own page N`. All of them apply, however

@@ -22,12 +22,15 @@ pub table Problem | message: Str {
   two_proportions | "there are two proportions; a limit is max=LENGTH, and a comment needs a lone #"
   two_limits      | "max= is given twice"
   early_mark      | "`favorite`, * and max= go after the proportions, and can't be in a name"
+  hash_number     | "leave out the # for a photo, or put a space after it for a comment"
   bad_count       | "expected a whole number of photos from 1, as in `together 3` or `own page 2`"
   needless_count  | "expected nothing after `new page` or `new spread`"
   too_few_photos  | "there are too few photos after this direction"
 }
 
 pub data BadLine { line_number: Int, problem: Problem }
+
+fn is_proportions(word: Str) -> Bool { Sides.read(word) is not none }
 
 // Says whether a word looks like 9:05 or 16:30.
 fn is_time_of_day(word: Str) -> Bool {
@@ -43,12 +46,20 @@ fn check_name(words: [Str]) {
   rest = if starts_with_time { words[1..] } else { words }
   name = rest.join(" ").lower_ascii()
   pieces = name.split_in(separators)
-  if pieces.any(piece => Sides.read(piece) is not none) { fail Problem.two_proportions }
+  if pieces.any(is_proportions) { fail Problem.two_proportions }
   if pieces.has("favorite") or name.has('*') or name.contains("max=") { fail Problem.early_mark }
+}
+
+// Says whether a line is like `#1 arrival 3:2`, which is more likely a photo than a comment.
+fn is_numbered_photo(words: [Str]) -> Bool {
+  [first, ..] = words else return false
+  first.bytes is ['#', '0'..='9', ..] and words[1..].any(is_proportions)
 }
 
 // Reads from the end of the line, so that a name may have several words.
 fn read_photo(line: [Str], number: Int) -> Photo {
+  if is_numbered_photo(line) { fail Problem.hash_number }
+
   var words = copy line, is_favorite = false, limit: Positive? = none
   while words.pop() is some(word) {
     if word == "favorite" or word == "*" {
@@ -69,7 +80,7 @@ fn read_photo(line: [Str], number: Int) -> Photo {
 // Returns the direction that a line gives, and what follows its words. It's none for a photo, and
 // for a longer name that only starts like a direction.
 fn direction_in(words: [Str]) -> (Kind, Text)? {
-  if words.any(word => Sides.read(word) is not none) { return none }
+  if words.any(is_proportions) { return none }
 
   line = "{words.join(" ").lower_ascii()} "
   kind = try Kind.all.first_where(kind => line.starts_with("{kind.words} "))
@@ -101,6 +112,7 @@ fn ends_line(character: Char) -> Bool {
 // Returns a line's words up to any comment.
 fn words_of(line: Str) -> List<Str> {
   var words = unicode.words(line)
+  if is_numbered_photo(words) { return words }
   if words.first() is some(first) and first.starts_with("#") { return [] }
   if words.find("#") is some(comment) { words.truncate(comment) }
   words
@@ -118,7 +130,7 @@ fn Listing.add(edit self, words: [Str], line_number: Int, photo_count: Size) {
   }
 }
 
-// Skips blank lines, and those that start with #.
+// Skips blank lines and comments.
 pub fn read_list(text: Str) -> Listing {
   plain_text = text.replace(byte_order_mark, "").replace("\r\n", "\n")
   lines = unicode.split_where(plain_text, ends_line).map(words_of)
