@@ -559,3 +559,38 @@ test "a photo that's numbered with # is refused, and not left out" with scenario
     expect_refused("# Church\n#1 arrival 3:2\n#2 vows 3:2 *\nkiss 2:3\n", 2, "leave out the #")
   })
 }
+
+test "a misspelled limit, favorite or second photo is refused, and not ignored" with scenarios {
+  (list, line_number, advice) = each(
+    ("rings 1:1\nkiss max = 100 3:2\n", 2, "3:2 max=100"),
+    ("together 2\nrings 1:1\nkiss (favorite) 3:2\n", 3, "3:2 favorite"),
+    ("favorite: kiss 3:2", 1, "3:2 favorite"),
+    ("kiss favourite 3:2", 1, "3:2 favorite"),
+    ("kiss (3:2) rings 1:1", 1, "its own line"),
+  )
+  with_tool(() => expect_refused(list, line_number, advice))
+}
+
+test "names and comments that only resemble a mistake are still read" with scenarios {
+  list = """
+    #1 Getting ready
+    #rings 3:2
+    Max 2 3:2
+    together at last 2:3
+    favorite-aunt 16:10
+    (16:30) toast 1:1
+    table #5 4:5
+    """
+  with_tool(() => {
+    expect sizes_of("--page 300x300 --gap 5 --top 1", list) == [
+      "=== Layout 1: score 76.8 ===",
+      "1 Max 2 0 11 39/56 125 5/14 83 4/7",
+      "2 together at last 0 100 15/56 125 5/14 188 1/28",
+      "3 favorite-aunt 130 5/14 11 39/56 167 1/7 104 13/28",
+      "4 (16:30) toast 130 5/14 121 9/56 167 1/7 167 1/7",
+      "Leftover margin: left 0, right 2 1/2, top 11 39/56, bottom 11 39/56",
+      "5 table #5 31 1/4 0 240 300",
+      "Leftover margin: left 31 1/4, right 28 3/4, top 0, bottom 0",
+    ]
+  })
+}
