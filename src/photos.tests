@@ -225,3 +225,68 @@ test "a numbered comment needs no space, if no later word is proportions" {
   comment = each("#1", "#1 Getting ready", "#3:2", "#3:2 favorite", "#2 Church (14:30)", "# 1 3:2")
   expect read_list(comment) == Listing {}
 }
+
+const dressings: [Str] = [
+  "_",
+  "(_)",
+  "[_]",
+  "\{_}",
+  "<_>",
+  "（_）",
+  "( _ )",
+  "\"_\"",
+  "'_'",
+  "`_`",
+  "“_”",
+  "‘_’",
+  "„_“",
+  "«_»",
+  "_.",
+  "_:",
+  "_ :",
+  "_!",
+  "_?",
+  "..._",
+  "(\"_?!\").",
+]
+
+// Returns the words plainly, or with some punctuation around them all or around each.
+fn each_dressing(words: Str) -> Text {
+  dressing = each(dressings)
+  parts: List<Str> = if each(false, true) { words.words().list() } else { [words] }
+  parts.map(part => dressing.replace("_", part)).join(" ")
+}
+
+test "however it's dressed, a name doesn't swallow a mark or proportions" {
+  slip = each([
+    "3:2", "600x400", ".5:1", "favorite", "favourite", "FAVOURITE", "*",
+    "max=90", "max = 90", "max =90", "MAX = 90", "Max =", "max 90", "max:90", "max(90)",
+    "max 90.5", "max 0", "max 90mm", "max 3.5in",
+  ])
+  name = each("_", "kiss _", "_ kiss", "9:05 a,_;b", "a #_, b").replace("_", each_dressing(slip))
+  expect read_list("{name} 3:2") fails BadLine { line_number: 1, .. }
+}
+
+test "however it's dressed, a name that gives no mark is kept as it was written" {
+  words = each([
+    "Max 2", "MAX:2", "max", "2 max", "max and 2", "max 2nd dance", "max nan", "max2", "max #2",
+    "climax 2", "maxi = 2", "favorite-aunt", "favourites", "IMG_6000x4000.jpg",
+  ])
+  name = each_dressing(words)
+  expect read_list("{name} 3:2").story == [Photo { number: 1, name, proportions: landscape }]
+}
+
+test "a time of day may have punctuation, if it starts a longer name" {
+  name = each("(16:30) toast", "16:30: toast", "“9:05 hair”", "[9:05], hair")
+  expect read_list("{name} 3:2").story == [Photo { number: 1, name, proportions: landscape }]
+}
+
+test "a time of day is otherwise taken for proportions" {
+  name = each("(16:30)", "toast (16:30)", "(9:05) (9:30) hair", "16:30. toast", "( 16:30 ) toast")
+  expect read_list("{name} 3:2") fails BadLine { line_number: 1, .. }
+}
+
+test "proportions and marks only take effect as they're properly written" {
+  line = each("kiss (3:2)", "3:2 (favorite)", "3:2 favourite", "3:2 max = 90", "3:2 max:90")
+  expect read_list(line) fails BadLine { line_number: 1, problem: :bad_proportions }
+}
