@@ -37,7 +37,7 @@
 - In choosing which layouts to print, a favorite that's larger by under a billionth ties for smallest.
   The printed ones are ranked by their exact areas, so a larger `--top` can bring such a layout first.
 - A name may start with a time of day, as in `16:30 toast 3:2`. So `8:10 was 4:5` is a 4:5 photo, where
-  other lines with two proportions are refused.
+  other lines with two proportions are refused. So are `16:30. toast 3:2` and `16:30, toast 3:2`.
 - The score is the square root of the product of two geometric means: of each photo's area over its
   ideal area, and of the part of each page that its block of photos fills. A favorite's ideal area,
   and its weight in the mean, is 2.5 times another photo's. A page counts as 0.7 times as full if
@@ -51,8 +51,9 @@
   line a comment starts at a `#` that stands alone.
 - But a line that starts with `#` and a digit is refused if any later word is proportions, even one
   after a lone `#`.
-- A line is refused if the photo's name has proportions, `*`, `max=` or the word `favorite` in it,
-  in capitals or not.
+- In checking a name, a comma, a semicolon or a `#` also parts words, and the brackets and quotation marks
+  are all of Unicode's, with `<`, `>` and the backtick. The number after `max` may end in `mm`, `cm`, `in`,
+  `pt` or `px`. One after a `#` doesn't count, so `max #2` is a name.
 - The directions are `new page`, `new spread`, `together N` and `own page N`. All of them apply, however
   they overlap. N is written in digits alone, and a line with proportions is always a photo.
 - A page count is allowed if the photos can be shared over that many pages, obeying every direction,

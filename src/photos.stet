@@ -23,6 +23,9 @@ pub table Problem | message: Str {
   two_limits      | "max= is given twice"
   early_mark      | "`favorite`, * and max= go after the proportions, and can't be in a name"
   hash_number     | "leave out the # for a photo, or put a space after it for a comment"
+  hidden_photo    | "give each photo its own line, and leave proportions out of its name"
+  hidden_favorite | "to mark a favorite, write the word after the proportions, as in `3:2 favorite`"
+  hidden_limit    | "write a limit after the proportions and without spaces, as in `3:2 max=100`"
   bad_count       | "expected a whole number of photos from 1, as in `together 3` or `own page 2`"
   needless_count  | "expected nothing after `new page` or `new spread`"
   too_few_photos  | "there are too few photos after this direction"
@@ -50,6 +53,49 @@ fn check_name(words: [Str]) {
   if pieces.has("favorite") or name.has('*') or name.contains("max=") { fail Problem.early_mark }
 }
 
+// Says whether it's a bracket, a quotation mark or one of .:!?
+fn is_punctuation(character: Char) -> Bool {
+  character is '.' | ':' | '!' | '?' | '<' | '>' | '"' | '\'' | '`' | '\u{ff02}' | '＇'
+    or unicode.category(character) is :open_punctuation | :close_punctuation | :initial_punctuation
+      | :final_punctuation
+}
+
+fn bare(word: Str) -> Str { unicode.trim_where(word, is_punctuation) }
+
+// Returns a name's words without the punctuation at their ends. A # counts as a word, since the
+// number in `max #2` is only a label.
+fn bare_words(name: [Str]) -> List<Text> {
+  spaced = name.join(" ").replace(",", " ").replace(";", " ").replace("#", " # ")
+  spaced.words().map(word => "{bare(word)}").filter(word => not word.is_empty())
+}
+
+// Says whether a word is a number, with or without a unit.
+fn is_length(word: Str) -> Bool {
+  ["mm", "cm", "in", "pt", "px"].any(unit => word.trim_suffix(unit).to_float() is not none)
+}
+
+// Says whether some bare words start like `max = 100`, `max 100` or `max:100`. `Max 2` is a person.
+fn starts_with_limit(words: [Text]) -> Bool {
+  (first, rest) = unicode.split_prefix_where(words[0], character => not is_punctuation(character))
+  next: Str = if rest.is_empty() { words.get(1) else return false } else { bare(rest) }
+  if next.starts_with("=") {
+    first.equals_no_case_ascii("max")
+  } else {
+    first == "max" and is_length(next)
+  }
+}
+
+// Refuses what only gets past `check_name` by its punctuation or its spelling.
+fn check_near_misses(name: [Str]) {
+  words = bare_words(name)
+  for index, word in words {
+    is_time = index == 0 and name.size > 1 and is_time_of_day(word)
+    if is_proportions(word) and not is_time { fail Problem.hidden_photo }
+    if word.lower_ascii() is "favorite" | "favourite" { fail Problem.hidden_favorite }
+    if starts_with_limit(words[index..]) { fail Problem.hidden_limit }
+  }
+}
+
 // Says whether a line is like `#1 arrival 3:2`, which is more likely a photo than a comment.
 fn is_numbered_photo(words: [Str]) -> Bool {
   [first, ..] = words else return false
@@ -70,6 +116,7 @@ fn read_photo(line: [Str], number: Int) -> Photo {
     } else {
       proportions = Sides.read(word) else fail Problem.bad_proportions
       check_name(words)
+      check_near_misses(words)
       return Photo { number, name: words.join(" "), proportions, is_favorite, limit }
     }
   }
