@@ -594,3 +594,10 @@ test "names and comments that only resemble a mistake are still read" with scena
     ]
   })
 }
+
+test "a direction with proportions on its line is refused, and isn't a photo" with scenarios {
+  with_tool(() => {
+    expect_refused("dress 2:3\nshoes 3:2\nnew spread 14:30\nvows 3:2\n", 3, "its own line")
+    expect_refused("together 2\n1:1\nown page kiss 3:2", 3, "its own line")
+  })
+}
