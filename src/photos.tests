@@ -169,8 +169,22 @@ test "N counts only photos" {
     == [(0, 2), (0, 1), (1, 2)]
 }
 
-test "a line with proportions is a photo, whatever its name" {
-  name = each("new page", "New Spread", "together", "together 2", "own page", "own page 2")
+test "no photo's name starts with what would be a direction on a line of its own" {
+  words = "{each(Kind.all).words}{each("", " 2", " 02")}"
+  direction = each(words, words.upper_ascii())
+  is_direction = (read_list("{direction}\n1:1\n1:1").directives.size == 1) catch _ { false }
+  if not is_direction { return }
+
+  line = each_dressing(direction) + each(" 14:30", " kiss 3x2 *", ", kiss 3:2", " #vows 3:2")
+  expect read_list(line) fails BadLine { line_number: 1, .. }
+}
+
+test "a line with proportions is a photo, if its name only resembles a direction" {
+  words = each([
+    "together", "Together at last", "together 2nd time", "together 1.5", "together #2", "new",
+    "new pages", "new page-boy", "own spread", "our own page", "all together 2",
+  ])
+  name = each_dressing(words)
   expect read_list("{name} {each("3:2", "3x2")}")
     == Listing { story: [Photo { number: 1, name, proportions: landscape }] }
 }
