@@ -55,7 +55,9 @@
   are all of Unicode's, with `<`, `>` and the backtick. The number after `max` may end in `mm`, `cm`, `in`,
   `pt` or `px`. One after a `#` doesn't count, so `max #2` is a name.
 - The directions are `new page`, `new spread`, `together N` and `own page N`. All of them apply, however
-  they overlap. N is written in digits alone, and a line with proportions is always a photo.
+  they overlap. N is written in digits alone.
+- Punctuation is also disregarded in checking whether a name starts with a direction, so
+  `(own page) kiss 3:2` and `New page: kiss 3:2` are refused.
 - A page count is allowed if the photos can be shared over that many pages, obeying every direction,
   whatever their sizes. The nearest allowed count is the larger on a tie.
 - Without `--pages`, the story is cut wherever a direction demands a break. Each piece gets a page for

@@ -90,6 +90,31 @@ lost, and 141 if a pipe was closed. An album of 100 photos takes under a second,
 seconds. A thousand photos on one page can take minutes. With favorites, a large `--top` is costly too:
 100 layouts of 100 photos take some 20 to 30 seconds and 400 MB, and thousands can use up the memory.
 
+## Slips in the list
+
+A line that would lose a photo, a mark or a direction is refused with exit code 2. The message names the
+line and says what to write. In checking a name, brackets, quotation marks and `.:!?` at either end of a
+word are disregarded, and so are capitals, except as the table says.
+
+| What's refused | Examples |
+|-|-|
+| `#` and a digit at the start of a line, if a later word is proportions | `#1 arrival 3:2` |
+| proportions in a name, but for a time of day at its start | `kiss (3:2) rings 1:1` |
+| `*` in a name, or the word `favorite` or `favourite` | `kiss (favorite) 3:2` |
+| `max=` in a name, or the word `max` followed by `=`, or in small letters by a number | `kiss max = 100 3:2`, `kiss max:100 3:2` |
+| a name that starts with `new page`, `new spread`, `own page`, or `together` and a whole number | `new spread 14:30`, `own page kiss 3:2` |
+
+The checks stop there. These get no message, so look over the names in the printed tables:
+
+- Every other line that starts with `#` is a comment, even `#rings 3:2`, `# 1 arrival 3:2`, `#3:2` and
+  `#1 arrival (3:2)`.
+- `Max 2`, `favorite-aunt` and `(16:30) toast` are names. So are `kiss Max 100`, `kiss max100`,
+  `kiss maximum 100`, `kiss fav` and `kiss(favorite)`, which give no limit and mark no favorite.
+- `together 3:2` and `together at last 3:2` are photos. So are `kiss own page 3:2` and `newpage kiss 3:2`,
+  which give no direction.
+- `Ceremony 14:30` is a photo too, since a time can't be told from proportions such as `16:10`. Likewise,
+  `(16:10) rings 1:1` is just one photo. Write a heading as a comment.
+
 ## Leveling facing pages
 
 In the spread above, the block of photos on the left is under 2 mm taller than the one on the right, and
@@ -117,7 +142,7 @@ with it still come last, so the order can change.
 ## An album in scenes
 
 A direction is a line of the list, in capitals or not, and may end in a comment. Several may come before
-a photo, groups may overlap, and all of them apply. A line with proportions is always a photo.
+a photo, groups may overlap, and all of them apply. A line with proportions is never a direction.
 
 | Direction | Meaning |
 |-|-|

@@ -26,6 +26,7 @@ pub table Problem | message: Str {
   hidden_photo    | "give each photo its own line, and leave proportions out of its name"
   hidden_favorite | "to mark a favorite, write the word after the proportions, as in `3:2 favorite`"
   hidden_limit    | "write a limit after the proportions and without spaces, as in `3:2 max=100`"
+  named_direction | "give a direction its own line, with any time after a lone #, or rename the photo"
   bad_count       | "expected a whole number of photos from 1, as in `together 3` or `own page 2`"
   needless_count  | "expected nothing after `new page` or `new spread`"
   too_few_photos  | "there are too few photos after this direction"
@@ -39,6 +40,17 @@ fn is_proportions(word: Str) -> Bool { Sides.read(word) is not none }
 fn is_time_of_day(word: Str) -> Bool {
   (hours, some(minutes)) = word.cut(':') else return false
   minutes.size == 2 and hours.to_int() is some(0..=23) and minutes.to_int() is some(0..=59)
+}
+
+fn is_whole_number(word: Str) -> Bool {
+  not word.is_empty() and word.bytes.all(byte => byte.is_digit())
+}
+
+// Returns the direction whose words a text starts with, and what follows them.
+fn leading_direction(text: Str) -> (Kind, Text)? {
+  line = "{text.lower_ascii()} "
+  kind = try Kind.all.first_where(kind => line.starts_with("{kind.words} "))
+  (kind, line[kind.words.size..].trim())
 }
 
 const separators = ascii_set(" ,;#")
@@ -85,9 +97,18 @@ fn starts_with_limit(words: [Text]) -> Bool {
   }
 }
 
-// Refuses what only gets past `check_name` by its punctuation or its spelling.
+// Without a number, `together` is an ordinary word.
+fn starts_with_direction(words: [Text]) -> Bool {
+  (kind, rest) = leading_direction(words.join(" ")) else return false
+  kind is not :together or is_whole_number(rest.cut(' ').0)
+}
+
+// Refuses a name that was meant as a direction, or that only gets past `check_name` by its
+// punctuation or its spelling.
 fn check_near_misses(name: [Str]) {
   words = bare_words(name)
+  if starts_with_direction(words) { fail Problem.named_direction }
+
   for index, word in words {
     is_time = index == 0 and name.size > 1 and is_time_of_day(word)
     if is_proportions(word) and not is_time { fail Problem.hidden_photo }
@@ -129,9 +150,7 @@ fn read_photo(line: [Str], number: Int) -> Photo {
 fn direction_in(words: [Str]) -> (Kind, Text)? {
   if words.any(is_proportions) { return none }
 
-  line = "{words.join(" ").lower_ascii()} "
-  kind = try Kind.all.first_where(kind => line.starts_with("{kind.words} "))
-  rest = line[kind.words.size..].trim()
+  (kind, rest) = try leading_direction(words.join(" "))
   if rest.has(' ') and not rest[0].is_digit() { return none }
   (kind, rest)
 }
@@ -141,7 +160,7 @@ fn read_count(kind: Kind, text: Str, photos_left: Size) -> Count {
   if kind is :new_page | :new_spread and not text.is_empty() { fail Problem.needless_count }
 
   digits = if text.is_empty() and kind is not :together { "1" } else { text }
-  if digits.is_empty() or not digits.bytes.all(byte => byte.is_digit()) { fail Problem.bad_count }
+  if not is_whole_number(digits) { fail Problem.bad_count }
 
   count = digits.to_int() else fail Problem.too_few_photos
   if count > photos_left { fail Problem.too_few_photos }

@@ -189,6 +189,11 @@ test "a line with proportions is a photo, if its name only resembles a direction
     == Listing { story: [Photo { number: 1, name, proportions: landscape }] }
 }
 
+test "a time at the end of a line can't be told from proportions" {
+  expect read_list("Ceremony 14:30").story
+    == [Photo { number: 1, name: "Ceremony", proportions: Sides { width: 14, height: 30 } }]
+}
+
 test "a direction's mistake is reported with its line" {
   (line, problem) = each(
     ("together", Problem.bad_count),
