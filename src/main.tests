@@ -69,7 +69,7 @@ test "lengths can be rounded, and margins asked for" with scenarios {
 
 test "a rounded length doesn't pass its limit" with scenarios {
   (places, row) =
-    each((0, "1      100  116    100      67"), (1, "1      99.7  116.5  100.6    67.1"))
+    each((0, "1      100  116    100      68"), (1, "1      99.7  116.5  100.6    67.0"))
   with_tool(() => {
     output =
       run_command("--page 300x300 --gap 5 --decimals {places}", input: "3:2 max=100.6").stdout
@@ -489,11 +489,50 @@ test "exact heights are compared, and rounded afterwards" with scenarios {
         "Leftover margin: left 10, right 10, top 50, bottom 50",
         "2 vows 10 45 300 210",
         "Leftover margin: left 10, right 10, top 45, bottom 45",
-        "3 toast 17 50 287 200",
+        "3 toast 17 50 286 200",
         "Leftover margin: left 17, right 17, top 50, bottom 50",
         "4 dance 10 50 300 200",
         "Leftover margin: left 10, right 10, top 50, bottom 50",
       ]
+  })
+}
+
+test "edges that line up across the fold still do when they're rounded" with scenarios {
+  args = "--page 350x250 --gap 5 --margin 10 --top 1 --level 15 --decimals 0"
+  with_tool(() => {
+    expect sizes_of(args, "16:9\n16:9\n16:9\n1:1\n") == [
+      "=== Layout 1: score 69.6 ===",
+      "1 20 38 310 174",
+      "Leftover margin: left 20, right 20, top 38, bottom 38",
+      "2 10 38 151 85",
+      "3 10 128 151 84",
+      "4 166 38 174 174",
+      "Leftover margin: left 10, right 10, top 38, bottom 38",
+    ]
+  })
+}
+
+test "a width between rounded edges is cut to the limit, and x stays" with scenarios {
+  with_tool(() => {
+    expect sizes_of("--page 301x300 --gap 5 --top 1 --decimals 0", "rings 3:2 max=100.6\n") == [
+      "=== Layout 1: score 7.5 ===",
+      "1 rings 100 116 100 68",
+      "Leftover margin: left 100, right 100, top 116, bottom 116",
+    ]
+  })
+}
+
+test "a gap that the places can express stays exact" with scenarios {
+  args = "--page 300x300 --gap 4.5 --margin 12 --pages 1 --top 1 --decimals 1"
+  with_tool(() => {
+    expect sizes_of(args, "arrival 3:2\nbouquet 2:3\naisle 16:9\nvows 3:2 favorite\n") == [
+      "=== Layout 1: score 81.9 ===",
+      "1 arrival 12.0 21.9 101.5 67.7",
+      "2 bouquet 118.0 21.9 45.2 67.7",
+      "3 aisle 167.7 21.9 120.3 67.7",
+      "4* vows 12.0 94.1 276.0 184.0",
+      "Leftover margin: left 12.0, right 12.0, top 21.9, bottom 21.9",
+    ]
   })
 }
 
