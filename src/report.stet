@@ -3,7 +3,7 @@ import big { Integer }
 import unicode
 import ./album { Album }
 import ./drawing
-import ./geometry { Extent }
+import ./geometry { Direction, Extent }
 import ./layouts { Layout }
 import ./measure { Number, Positive, Sides }
 import ./solver { Page, Picture }
@@ -50,9 +50,72 @@ fn lesser(a: Integer, b: Integer) -> Integer {
   if a.compare(b) <= 0 { a } else { b }
 }
 
+// Compares a number of steps with length / scale. The result counts in parts of a step, of which
+// there are `scale * one.units`.
+spec fn excess(steps: Int, length: Int, scale: Int, places: Size) -> Int {
+  steps * scale * one.units - length * big.power(10, places)
+}
+
+// Says that it's the nearest number of steps to length / scale, with a half going upward.
+spec fn is_nearest(steps: Int, length: Int, scale: Int, places: Size) -> Bool {
+  -scale * one.units < 2 * excess(steps, length, scale, places) <= scale * one.units
+}
+
+spec fn is_within(steps: Int, bound: Positive?, places: Size) -> Bool {
+  most = bound else return true
+  excess(steps, most.units, 1, places) <= 0
+}
+
+// Says that an edge is at the nearest step. It may only fall short where it can go no further.
+spec fn is_rounded(steps: Int, edge: Int, scale: Int, places: Size, has_room: Bool) -> Bool {
+  is_nearest(steps, edge, scale, places)
+    or (not has_room and excess(steps, edge, scale, places) < 0)
+}
+
+// Says that, across the page or down it, a printed start and length keep a picture on its page and
+// within its limit, and that nothing else keeps its two edges from their nearest steps.
+spec fn rounds_span(
+  span: (Integer, Integer),
+  direction: Direction,
+  picture: Picture,
+  paper: Sides,
+  places: Size,
+) -> Bool {
+  (rect, limit) = (picture.rect, picture.photo.limit)
+  (from, to, side) = match direction {
+    :row => (rect.left(), rect.right(), paper.width)
+    :column => (rect.top(), rect.bottom(), paper.height)
+  }
+
+  (start, length) = (span.0.value(), span.1.value())
+  end = start + length
+  can_grow = is_within(end + 1, side, places) and is_within(length + 1, limit, places)
+  0 <= start <= end
+    and is_within(end, side, places)
+    and is_within(length, limit, places)
+    and is_rounded(start, from, rect.scale(), places, is_within(start + 1, side, places))
+    and is_rounded(end, to, rect.scale(), places, can_grow)
+}
+
+// An edge at exact / scale, and the number of steps that it's printed as.
+pub spec data Edge { exact: Int, scale: Int, steps: Int }
+
+// Edges that are a whole number of steps apart are just as far apart at their nearest steps. So
+// those that line up still do, and a gap that the places can express stays exact.
+pub proof fn nearest_keeps_distance(a: Edge, b: Edge, apart: Int, places: Size) {
+  require is_nearest(a.steps, a.exact, a.scale, places)
+  require is_nearest(b.steps, b.exact, b.scale, places)
+  require excess(apart, b.exact * a.scale - a.exact * b.scale, a.scale * b.scale, places) == 0
+  claim b.steps - a.steps == apart
+}
+
 // Returns x, y, the width and the height, in steps. Each is the nearest that keeps the photo on its
 // page and within its limit.
 fn rounded_rect(picture: Picture, paper: Sides, places: Size) -> List<Integer> {
+  require not picture.rect.x.negative, not picture.rect.y.negative
+  claim rounds_span((result[0], result[2]), :row, picture, paper, places)
+  claim rounds_span((result[1], result[3]), :column, picture, paper, places)
+
   (rect, size) = (picture.rect, picture.rect.size)
   (right, bottom) = (steps_within(paper.width, places), steps_within(paper.height, places))
   x = lesser(to_steps(rect.x, size.scale, places), right)

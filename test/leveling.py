@@ -7,7 +7,9 @@ from collections import Counter, namedtuple
 from fractions import Fraction
 
 sys.dont_write_bytecode = True
-from printed_rules import LENGTH, Rect, bounds_of, cells_of, first_cut, make_scenes, make_story, number, run
+from printed_rules import (
+    LENGTH, Album, bounds_of, cells_of, check_rounding, first_cut, make_scenes, make_story, number, rect_of, run,
+)
 
 Page = namedtuple("Page", "title labels rects margins")
 Layout = namedtuple("Layout", "score has_warning pages")
@@ -22,8 +24,7 @@ def size_of(rect):
 
 def read_page(text):
     title, _, *rows, margins = text.splitlines()
-    lengths = [map(number, cells_of(row)[1:]) for row in rows]
-    rects = [Rect(x, y, x + w, y + h) for x, y, w, h in lengths]
+    rects = [rect_of(row) for row in rows]
     labels = [cells_of(row)[0] for row in rows]
     return Page(title, labels, rects, [number(length) for length in re.findall(LENGTH, margins)])
 
@@ -98,13 +99,17 @@ def level_layout(layout, gap, step):
     return Layout(layout.score, has_warning, pages)
 
 
-def check(story, page_count, page, gap, margin, top, step):
+def check(story, page_count, page, gap, margin, top, step, places=None):
     options = f"--page {page} --gap {gap} --margin {margin} --pages {page_count} --top {top}"
     chosen = read_layouts(run(story, options))
     expected = [level_layout(layout, Fraction(gap), Fraction(step)) for layout in chosen]
     options += f" --level {step}"
-    printed = read_layouts(run(story, options))
+    output = run(story, options)
+    printed = read_layouts(output)
     assert sorted(printed) == sorted(expected), (options, story)
+    if places is not None:
+        album = Album(page_count, *map(Fraction, (*page.split("x"), gap, margin)))
+        check_rounding(output, run(story, f"{options} --decimals {places}"), places, story, album)
 
     keys = [(layout.has_warning, -float(layout.score)) for layout in printed]
     assert keys == sorted(keys), (options, story)
@@ -134,3 +139,8 @@ if __name__ == "__main__":
     check(make_story(rng, 1000), 200, "300x300", "4", "0", 3, "15")
     check(make_story(rng, 80), 2, "400x600", "2", "0", 1, "999")
     assert all(seen[case] for case in ["leveled", "too tall", "no room", "reordered"]), seen
+
+    # Rounding puts no step back into a leveled spread.
+    for _ in range(60):
+        story, page = make_story(rng, rng.randint(2, 10)), rng.choice(["300x300", "350x250", "210x297"])
+        check(story, 2, page, rng.choice(["4.5", "5"]), rng.choice(["0", "10"]), 2, "60", rng.randint(0, 1))

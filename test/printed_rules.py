@@ -155,25 +155,59 @@ def rounded(text, places):
     return f"{Decimal(units).scaleb(-places):f}"
 
 
+def most_within(bound, places):
+    return Fraction(math.floor(Fraction(bound) * 10**places), 10**places) if bound else math.inf
+
+
+def rect_of(row):
+    x, y, w, h = map(number, cells_of(row)[1:])
+    return Rect(x, y, x + w, y + h)
+
+
+def limit_of(row, story):
+    return story[int(re.match(r"\d+", row)[0]) - 1].limit
+
+
 def check_rounded_row(exact, line, places, story, album):
-    """Checks that each length is the nearest that keeps the photo on its page and within its limit."""
-    (exact_label, *lengths), (label, *cells) = cells_of(exact), cells_of(line)
-    assert label == exact_label, line
-    photo = next(photo for photo in story if photo.name == label.split()[1])
-    limit = Fraction(photo.limit) if photo.limit else math.inf
-    x, y, _, _ = map(number, cells)
-    bounds = [album.width, album.height, min(limit, album.width - x), min(limit, album.height - y)]
-    for length, cell, most in zip(lengths, cells, bounds, strict=True):
-        nearest = rounded(length, places)
-        if number(nearest) <= most:
-            assert cell == nearest, line
-        else:
-            assert cell == rounded(cell, places), line
-            assert 0 <= most - number(cell) < Fraction(1, 10**places), line
+    """Checks that each edge is the nearest that keeps the photo on its page and within its limit."""
+    label, *cells = cells_of(line)
+    assert label == cells_of(exact)[0] and all(cell == rounded(cell, places) for cell in cells), line
+    left, top, right, bottom = (
+        min(number(rounded(str(edge), places)), most_within(side, places))
+        for edge, side in zip(rect_of(exact), [album.width, album.height] * 2)
+    )
+    longest = most_within(limit_of(line, story), places)
+    assert rect_of(line) == (left, top, min(right, left + longest), min(bottom, top + longest)), line
+
+
+def check_distances(exact_spread, spread, places, story, album):
+    """Checks that edges that were level, or a gap apart, still are, unless a limit or the page stops one."""
+    step = Fraction(1, 10**places)
+    printed_at = {}
+    for exact, line in zip(exact_spread.splitlines(), spread.splitlines()):
+        if line.startswith("Page"):
+            origin = album.width if "right of the fold" in line else 0
+        if not line[:1].isdigit():
+            continue
+        rect, longest = rect_of(line), most_within(limit_of(line, story), places)
+        for index, (edge, printed) in enumerate(zip(rect_of(exact), rect)):
+            is_across = index % 2 == 0
+            is_at_limit = index >= 2 and printed - rect[index - 2] == longest
+            if is_at_limit or edge > most_within(album.width if is_across else album.height, places):
+                continue
+            # Facing pages share one ruler, unless the places can't express where the fold is.
+            ruler, shift = (origin % step, origin) if is_across else ("down", 0)
+            assert printed_at.setdefault((ruler, edge + shift), printed + shift) == printed + shift, spread
+
+    for (ruler, edge), printed in printed_at.items():
+        if album.gap % step == 0 and (ruler, edge + album.gap) in printed_at:
+            assert printed_at[ruler, edge + album.gap] == printed + album.gap, spread
 
 
 def check_rounding(exact_output, output, places, story, album):
-    """Checks that --decimals rounds each length, and changes nothing else."""
+    """Checks that --decimals rounds each edge and margin, and changes nothing else."""
+    for exact_spread, spread in zip(exact_output.split("╔"), output.split("╔")):
+        check_distances(exact_spread, spread, places, story, album)
     for exact, line in zip(exact_output.splitlines(), output.splitlines(), strict=True):
         if exact.startswith("Leftover"):
             assert line == re.sub(LENGTH, lambda length: rounded(length[0], places), exact), line
