@@ -19,6 +19,9 @@
 9. Leveling never moves a photo to another page, or rearranges a page's rows and columns.
 10. Leveling never enlarges a photo, or takes more than `--level` off a block's height.
 11. Nothing is leveled without `--level`. With it, the same layouts are chosen, and each keeps its score.
+12. `--decimals` keeps each photo within its limit and on its page. Unless one of those overrides it, edges
+    that line up still do, also across the fold, and a gap that its places can express stays exact.
+    Rules 2 and 3 are otherwise about the exact rectangles.
 
 ## Other rules
 - A layout is a page, a spread or a whole album, as `--pages` says. Pages 1 and 2 face each other, then
@@ -28,8 +31,8 @@
 - The smallest picture is that of the whole layout, by area. A favorite that ties for smallest counts as
   the smallest.
 - A limit measures the photo's longer side as printed, in the page's unit.
-- `--decimals` keeps each photo within its limit and on its page, and gives up exact proportions and
-  equal gaps.
+- `--decimals` measures each edge from its own page's corner. So a gap across the fold only stays exact
+  if those places can express the page's width too.
 - Sparing the favorites comes before any score, so an ordinary photo is shrunk if that spares one, even
   one that's at its limit.
 - In a list without directions, a page break stays within three photos of an even share, even where

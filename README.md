@@ -80,10 +80,15 @@ score of 100 would mean full pages, with ordinary photos of one size and favorit
 | `--level LENGTH` | line up facing blocks of photos whose heights differ by this or less | 0 |
 | `--decimals N` | round the printed numbers to this many places | exact fractions |
 
-`--decimals` prints the same layouts in the same order. It rounds each length to the nearest, but never
-past a photo's limit or the edge of its page: a photo at `max=100.6` prints as 100 with `--decimals 0`.
-Proportions, gaps and margins are then only close, and where the gap is under two units of the last
-place, neighbors can touch or overlap.
+`--decimals` prints the same layouts in the same order. It rounds each of a photo's four edges to the
+nearest, a half upward, but never past the page's edge. The width and height are the distances between
+those edges, so they may be up to one unit of the last place off. One that would pass the photo's limit is
+cut, keeping x and y: a photo at `max=100.6` prints as 100 with `--decimals 0`.
+
+So edges that line up still do, also across the fold, and a gap that those places can express stays exact,
+unless a limit or the page's edge overrides that. Proportions and other gaps are only close, and neighbors
+can touch if the gap is under one unit of the last place. Each leftover margin is rounded by itself, so it
+can be a unit off what the printed photos leave.
 
 It exits with 1 if it finds no layout, 2 for a mistake in the list or the options, 3 if its output was
 lost, and 141 if a pipe was closed. An album of 100 photos takes under a second, and one of 1,000 a few

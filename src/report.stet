@@ -8,6 +8,8 @@ import ./layouts { Layout }
 import ./measure { Number, Positive, Sides }
 import ./solver { Page, Picture }
 
+part proofs/report
+
 pub type Decimals = u8
 
 const one: Number = 1
@@ -29,10 +31,16 @@ fn length_text(length: Integer, scale: Integer, decimals: Decimals?) -> Text {
 
 // Counts length / scale in steps of the last decimal place.
 fn to_steps(length: Integer, scale: Integer, places: Size, rounding: Round = :half_up) -> Integer {
+  claim if rounding is :half_up and length.value() >= 0 and scale.value() > 0 {
+    is_nearest(result.value(), length.value(), scale.value(), places)
+  }
+
   divide(length.mul(Integer.from_int(10).pow(places)), scale.mul_int(one.units), rounding)
 }
 
 fn steps_within(bound: Positive, places: Size) -> Integer {
+  claim result.value() == most_steps(bound, places) and result.value() >= 0
+
   to_steps(Integer.from_int(bound.units), Integer.from_int(1), places, :floor)
 }
 
@@ -47,12 +55,15 @@ fn divide(a: Integer, b: Integer, rounding: Round = :half_up) -> Integer {
 }
 
 fn lesser(a: Integer, b: Integer) -> Integer {
+  claim result.value() == min(a.value(), b.value())
+
   if a.compare(b) <= 0 { a } else { b }
 }
 
 // Compares a number of steps with length / scale. The result counts in parts of a step, of which
 // there are `scale * one.units`.
 spec fn excess(steps: Int, length: Int, scale: Int, places: Size) -> Int {
+  opaque
   steps * scale * one.units - length * big.power(10, places)
 }
 
@@ -61,9 +72,14 @@ spec fn is_nearest(steps: Int, length: Int, scale: Int, places: Size) -> Bool {
   -scale * one.units < 2 * excess(steps, length, scale, places) <= scale * one.units
 }
 
+spec fn most_steps(bound: Positive, places: Size) -> Int {
+  opaque
+  bound.units * big.power(10, places) / one.units
+}
+
 spec fn is_within(steps: Int, bound: Positive?, places: Size) -> Bool {
   most = bound else return true
-  excess(steps, most.units, 1, places) <= 0
+  steps <= most_steps(most, places)
 }
 
 // Says that an edge is at the nearest step. It may only fall short where it can go no further.
@@ -109,27 +125,38 @@ pub proof fn nearest_keeps_distance(a: Edge, b: Edge, apart: Int, places: Size) 
   claim b.steps - a.steps == apart
 }
 
-// Returns x, y, the width and the height, in steps. Each is the nearest that keeps the photo on its
-// page and within its limit.
-fn rounded_rect(picture: Picture, paper: Sides, places: Size) -> List<Integer> {
+// Returns x and the width, or y and the height, in steps. It's the two edges that are rounded,
+// since a rounded start and a rounded length needn't add up to the same edge as a neighbor's.
+fn rounded_span(
+  direction: Direction,
+  picture: Picture,
+  paper: Sides,
+  places: Size,
+) -> (Integer, Integer) {
   require not picture.rect.x.negative, not picture.rect.y.negative
-  claim rounds_span((result[0], result[2]), :row, picture, paper, places)
-  claim rounds_span((result[1], result[3]), :column, picture, paper, places)
+  claim rounds_span(result, direction, picture, paper, places)
 
   (rect, size) = (picture.rect, picture.rect.size)
-  (right, bottom) = (steps_within(paper.width, places), steps_within(paper.height, places))
-  x = lesser(to_steps(rect.x, size.scale, places), right)
-  y = lesser(to_steps(rect.y, size.scale, places), bottom)
-  width = lesser(to_steps(size.width, size.scale, places), right.sub(x))
-  height = lesser(to_steps(size.height, size.scale, places), bottom.sub(y))
-  limit = picture.photo.limit else return [x, y, width, height]
-  longest = steps_within(limit, places)
-  [x, y, lesser(width, longest), lesser(height, longest)]
+  (from, length, side) = match direction {
+    :row => (rect.x, size.width, paper.width)
+    :column => (rect.y, size.height, paper.height)
+  }
+
+  last = steps_within(side, places)
+  (near, far) = (to_steps(from, size.scale, places), to_steps(from.add(length), size.scale, places))
+  prove 0 <= near.value() <= far.value()
+  proof fewer_steps_fall_short(near.value(), from.value(), rect.scale(), places)
+  proof fewer_steps_fall_short(far.value(), from.value() + length.value(), rect.scale(), places)
+  (start, end) = (lesser(near, last), lesser(far, last))
+  limit = picture.photo.limit else return (start, end.sub(start))
+  (start, lesser(end.sub(start), steps_within(limit, places)))
 }
 
 fn rect_texts(picture: Picture, paper: Sides, decimals: Decimals?) -> List<Text> {
   if decimals is some(places) {
-    return rounded_rect(picture, paper, places).map(steps => steps_text(steps, places))
+    (x, width) = rounded_span(:row, picture, paper, places)
+    (y, height) = rounded_span(:column, picture, paper, places)
+    return [x, y, width, height].map(steps => steps_text(steps, places))
   }
 
   (rect, size) = (picture.rect, picture.rect.size)
