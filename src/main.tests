@@ -640,3 +640,12 @@ test "a direction with proportions on its line is refused, and isn't a photo" wi
     expect_refused("together 2\n1:1\nown page kiss 3:2", 3, "its own line")
   })
 }
+
+test "a contact sheet gets its plain grid" with scenarios {
+  (count, gap, score, side) = each((49, 12, "76.0", "32 4/7"), (121, 10, "66.7", "18 2/11"))
+  with_tool(() => {
+    rows = sizes_of("--page 300x300 --gap {gap} --pages 1 --top 1", "1:1\n".repeat(count))
+    expect rows[0] == "=== Layout 1: score {score} ==="
+    expect rows.count(row => row.ends_with(" {side} {side}")) == count
+  })
+}
