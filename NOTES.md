@@ -45,10 +45,12 @@
   ideal area, and of the part of each page that its block of photos fills. A favorite's ideal area,
   and its weight in the mean, is 2.5 times another photo's. A page counts as 0.7 times as full if
   its smallest picture is a favorite, unless it has only favorites.
+- A page scores below a grid if putting that grid in its place would raise the layout's score, by more
+  than a billionth. A grid's rows all have the same number of photos.
 - Every page gets a photo.
 - If the search finds nothing, each page gets a single row, or else a single column, with a score of 0.
   The photos are shared evenly, or as the directions allow. That's for photos so tiny beside the gaps
-  that the search can't see them.
+  that the search can't see them. No page of such a layout is scored, or compared with a grid.
 - A line of the list ends in LF, CR LF, CR or any other Unicode line break, any Unicode space parts
   its words, and byte-order marks are ignored. It's a comment if it starts with `#`, and later in a
   line a comment starts at a `#` that stands alone.

@@ -69,6 +69,9 @@ That prints:
 The numbers are exact, and x and y are measured from the top left corner of the photo's own page. A
 score of 100 would mean full pages, with ordinary photos of one size and favorites 2.5 times that.
 
+In a list without favorites, a contact sheet gets its plain grid, or something that scores as well. That is,
+no page of the first layout whose photos have one shape and no limits scores below a grid of equal rows of them.
+
 | Option | Meaning | Default |
 |-|-|-|
 | `FILE` | the list of photos | standard input |
@@ -297,7 +300,7 @@ These are only tested:
 `directions` says what each direction means, `breaks` works out where they let pages break and how many
 pages they allow, and `sharing` finds the breaks that are worth trying under them.
 
-`search` shares the photos over the pages, `nesting` proposes rows and columns for each, and `drafts`
-joins those into albums, all judging by the floating-point `sketches` and the favorites' `safety`.
+`search` shares the photos over the pages, `nesting` and `grids` propose rows and columns for each, and
+`drafts` joins those into albums, all judging by the floating-point `sketches` and the favorites' `safety`.
 `solver` and `geometry` then solve the chosen ones exactly, `layouts` ranks them, `leveling` lines up
 their facing pages, and `report` and `drawing` print them.

@@ -649,3 +649,11 @@ test "a contact sheet gets its plain grid" with scenarios {
     expect rows.count(row => row.ends_with(" {side} {side}")) == count
   })
 }
+
+test "a contact sheet gets its grid among other pages" with scenarios {
+  list = "3:2 max=100\nown page 49\n7:7\n{"1:1\n".repeat(48)}2:3"
+  with_tool(() => {
+    rows = sizes_of("--page 320x320 --gap 12 --margin 10 --top 1", list)
+    expect rows.count(row => row.ends_with(" 32 4/7 32 4/7")) == 49
+  })
+}
