@@ -1,11 +1,7 @@
 # Notes
 
 ## Open questions about the spec
-- **What if leveling changes whether a favorite is the smallest picture?** The spread is still leveled.
-  The heading's warning and rule 6 go by the leveled sizes, so the same layouts can be printed in another
-  order. One that wasn't chosen is never brought in, even if it alone would now spare the favorites.
-- **What if the taller block can't be made that short, because its gaps would leave a photo no room?**
-  The spread is left alone, without a message, since rules 1 to 3 come first.
+None.
 
 ## Rules that must always hold
 1. Every photo appears once, in story order.
@@ -78,3 +74,8 @@
   `together at last`, it's refused as a photo.
 - With directions, up to six photos get the best of all the layouts that obey, and a layout is found
   whenever they can be obeyed with few enough photos on each page for one row or one column.
+- A spread is leveled even if that changes whether a favorite is the smallest picture. The heading's
+  warning and rule 6 go by the leveled sizes. A layout that wasn't chosen is never brought in, even if it
+  alone would now spare the favorites.
+- A spread is left alone, without a message, if its taller block's gaps would leave a photo no room at the
+  shorter height, since rules 1 to 3 come first. There's no least size for a leveled photo.

@@ -1,5 +1,8 @@
 # Reviews
 
+The owner has decided points 1 to 12. Points 1, 2, 3, 6, 9 and 11 were mended as far as README.md says, and the
+others keep their behavior.
+
 ## 2027-01-08, at abc45da: no bug found
 
 ### What was tried
