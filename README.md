@@ -69,8 +69,8 @@ That prints:
 The numbers are exact, and x and y are measured from the top left corner of the photo's own page. A
 score of 100 would mean full pages, with ordinary photos of one size and favorites 2.5 times that.
 
-In a list without favorites, a contact sheet gets its plain grid, or something that scores as well. That is,
-no page of the first layout whose photos have one shape and no limits scores below a grid of equal rows of them.
+In a list without favorites, a contact sheet gets its plain grid, or something at least as good: no page of
+the first layout whose photos have one shape and no limits scores below a grid of equal rows of them.
 
 | Option | Meaning | Default |
 |-|-|-|
@@ -100,8 +100,8 @@ seconds. A thousand photos on one page can take minutes. With favorites, a large
 
 ## Slips in the list
 
-A line that would lose a photo, a mark or a direction is refused with exit code 2. The message names the
-line and says what to write. In checking a name, brackets, quotation marks and `.:!?` at either end of a
+These slips would lose a photo, a mark or a direction, so they're refused with exit code 2. The message names
+the line and says what to write. In checking a name, brackets, quotation marks and `.:!?` at either end of a
 word are disregarded, and so are capitals, except as the table says.
 
 | What's refused | Examples |
@@ -231,10 +231,10 @@ dozens of photos onto some pages, or with a large `--top`.
 
 ## What's proved, and what's tested
 
-The proofs start from the list and the options as they were read, and end at the exact rectangles, before
-they're rounded, printed or drawn. They're about runs that finish without crashing.
+The proofs start from the list and the options as they were read, and end at the rectangles, before
+they're printed or drawn. They're about runs that finish without crashing.
 
-Of every layout, it's proved that:
+Of every layout, before any rounding, it's proved that:
 
 - Every photo appears once, in story order: on a page, each is left of or above all the later ones.
 - Every photo keeps its exact proportions, and neither of its sides is longer than its limit.
@@ -256,6 +256,14 @@ Of leveling, it's proved that:
 - A block that's taller than the one it faces, by LENGTH or less, ends up exactly as tall, if its rows and
   columns can have that height at all. No other page changes.
 
+Of rounding a photo's rectangle for `--decimals`, it's proved that:
+
+- The photo stays on its page and within its limit. Each edge goes to the nearest, a half upward, and only
+  falls short of that where one more unit of the last place would pass the page's edge or the limit.
+- Two edges that go to the nearest keep their distance, if those places can express it. So those that were
+  level still are, on one page or on two, and such a gap within a page stays exact. The gap across the fold
+  is only tested.
+
 Of the directions, it's proved that:
 
 - No layout breaks one, leveled or not. That's because every layout is checked on every run, by a check
@@ -275,7 +283,7 @@ Of the search, it's proved that:
 
 These are only tested:
 
-- **Reading** the list and the options, and so refusal 1.
+- **Reading** the list and the options, and so refusal 1 and the checks for slips.
 - **That a good list gets an answer:** it isn't refused for some other reason before the search starts, and
   the command doesn't crash.
 - **Which pages are proposed.** A page of up to six photos is tried in every nesting of rows and columns.
@@ -283,6 +291,8 @@ These are only tested:
   stay within three photos of an even share. With directions they stay near the sharing that looks best from
   the favorites, shapes and limits, and a list of up to six photos is tried in every sharing that obeys. So
   on a longer list it may miss the best layout, one that spares the favorites, or the only one that fits.
+- **That a page of like photos scores no less than a grid.** test/grids.py works out every grid's score for
+  pages of up to 100 photos.
 - **The scores, and that the printed layouts are the best** that the proposed pages can make, as many as
   `--top` asks for. They're compared with brute force for up to five photos, for up to nine if no page can get
   more than four, and for up to six with directions. Picking is also compared with it on albums of up to
@@ -291,7 +301,7 @@ These are only tested:
   the nearest one are compared with brute force for up to nine photos. The count without `--pages` is
   tested on examples.
 - **Printing.** test/printed_rules.py checks the rules for every layout, and the directions, again on the
-  printed fractions, and that `--decimals` only rounds them, within the limits and the page.
+  printed fractions, and that `--decimals` only rounds their edges and keeps their distances.
   test/leveling.py levels the printed pages itself, and compares them with what `--level` prints.
 - **Drawing.** Each edge of a box is within one character of where the photo's is.
 
