@@ -36,7 +36,7 @@ None.
 - In choosing which layouts to print, a favorite that's larger by under a billionth ties for smallest.
   The printed ones are ranked by their exact areas, so a larger `--top` can bring such a layout first.
 - A name may start with a time of day, as in `16:30 toast 3:2`. So `8:10 was 4:5` is a 4:5 photo, where
-  other lines with two proportions are refused. So are `16:30. toast 3:2` and `16:30, toast 3:2`.
+  other lines with two proportions are refused. Those include `16:30. toast 3:2` and `16:30, toast 3:2`.
 - The score is the square root of the product of two geometric means: of each photo's area over its
   ideal area, and of the part of each page that its block of photos fills. A favorite's ideal area,
   and its weight in the mean, is 2.5 times another photo's. A page counts as 0.7 times as full if

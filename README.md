@@ -292,7 +292,7 @@ These are only tested:
   the favorites, shapes and limits, and a list of up to six photos is tried in every sharing that obeys. So
   on a longer list it may miss the best layout, one that spares the favorites, or the only one that fits.
 - **That a page of like photos scores no less than a grid.** test/grids.py works out every grid's score for
-  pages of up to 100 photos.
+  pages of up to 100 photos. It doesn't cover the unscored last resort for specks, which NOTES.md describes.
 - **The scores, and that the printed layouts are the best** that the proposed pages can make, as many as
   `--top` asks for. They're compared with brute force for up to five photos, for up to nine if no page can get
   more than four, and for up to six with directions. Picking is also compared with it on albums of up to
