@@ -571,6 +571,13 @@ test "the heading warns if leveling makes a favorite the smallest" with scenario
     heading = sizes_of(args, list)[0].trim_suffix(" ===")
     expect sizes_of("{args} --level 10", list)[0]
       == "{heading}, but a favorite is the smallest picture ==="
+    expect sizes_of("{args} --level 10", list) == [
+      "=== Layout 1: score 70.2, but a favorite is the smallest picture ===",
+      "1 10 50 300 200",
+      "Leftover margin: left 10, right 10, top 50, bottom 50",
+      "2* 17 1/7 50 285 5/7 200",
+      "Leftover margin: left 17 1/7, right 17 1/7, top 50, bottom 50",
+    ]
   })
 }
 
@@ -655,5 +662,71 @@ test "a contact sheet gets its grid among other pages" with scenarios {
   with_tool(() => {
     rows = sizes_of("--page 320x320 --gap 12 --margin 10 --top 1", list)
     expect rows.count(row => row.ends_with(" 32 4/7 32 4/7")) == 49
+  })
+}
+
+test "of several slips in a name, the plainest is reported" with scenarios {
+  with_tool(() => {
+    expect_refused("rings 1:1\nown page kiss favorite 3:2\n", 2, "can't be in a name")
+    expect_refused("16:30 toast 3:2\nkiss (favorite) 3:2 rings 1:1\n", 2, "two proportions")
+  })
+}
+
+test "specks are shared evenly, and the first pages get the extra ones" with scenarios {
+  list = "a 1:1 max=0.000001\nb 1:1 max=0.000001\nc 1:1 max=0.000001\n"
+  with_tool(() => {
+    expect sizes_of("--page 3000x9000 --gap 5000 --pages 2", list) == [
+      "=== Layout 1: score 0.0 ===",
+      "1 a 249 1999999/2000000 1999 999999/1000000 1/1000000 1/1000000",
+      "2 b 249 1999999/2000000 7000 1/1000000 1/1000000",
+      "Leftover margin: left 249 1999999/2000000, right 2749 1999999/2000000, "
+        + "top 1999 999999/1000000, bottom 1999 999999/1000000",
+      "3 c 2749 1999999/2000000 4499 1999999/2000000 1/1000000 1/1000000",
+      "Leftover margin: left 2749 1999999/2000000, right 249 1999999/2000000, "
+        + "top 4499 1999999/2000000, bottom 4499 1999999/2000000",
+    ]
+  })
+}
+
+test "a list is read from a file, with its comments and line endings" with scenarios {
+  with_tool(() => {
+    write_file("list.txt", "# Church\r\nkiss 4000x4000 *  # hers\r\nguests 2:1\r\n")
+    expect sizes_of("list.txt --page 300x100 --gap 0 --pages 1", "") == [
+      "=== Layout 1: score 22.2 ===",
+      "1* kiss 116 2/3 0 66 2/3 66 2/3",
+      "2 guests 116 2/3 66 2/3 66 2/3 33 1/3",
+      "Leftover margin: left 116 2/3, right 116 2/3, top 0, bottom 0",
+      "=== Layout 2: score 71.9, but a favorite is the smallest picture ===",
+      "1* kiss 0 0 100 100",
+      "2 guests 100 0 200 100",
+      "Leftover margin: left 0, right 0, top 0, bottom 0",
+    ]
+  })
+}
+
+test "a rounded photo stays on a page whose width the places can't express" with scenarios {
+  args = "--page 12.75x10 --gap 0.125 --top 1 --decimals 0"
+  with_tool(() => {
+    expect sizes_of(args, "aisle 3:2\nvows 3:2\n") == [
+      "=== Layout 1: score 84.6 ===",
+      "1 aisle 0 1 12 8",
+      "Leftover margin: left 0, right 0, top 1, bottom 1",
+      "2 vows 0 1 12 8",
+      "Leftover margin: left 0, right 0, top 1, bottom 1",
+    ]
+  })
+}
+
+test "a spread is left alone if leveling would leave a photo no room" with scenarios {
+  list = "own page\nstamp 3:2 max=7.5\naisle 3:2\nvows 16:9\n"
+  with_tool(() => {
+    expect sizes_of("--page 300x300 --gap 5 --top 1 --level 300", list) == [
+      "=== Layout 1: score 3.3 ===",
+      "1 stamp 145 147 1/2 7 1/2 5",
+      "Leftover margin: left 145, right 147 1/2, top 147 1/2, bottom 147 1/2",
+      "2 aisle 31 1/4 0 240 160",
+      "3 vows 31 1/4 165 240 135",
+      "Leftover margin: left 31 1/4, right 28 3/4, top 0, bottom 0",
+    ]
   })
 }
