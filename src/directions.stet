@@ -11,6 +11,13 @@ pub table Kind | words: Str {
   own_page     | "own page"
 }
 
+// Returns the kind whose words a text starts with, and what follows them.
+pub fn Kind.at_start_of(text: Str) -> (Kind, Text)? {
+  line = "{text.lower_ascii()} "
+  kind = try Kind.all.first_where(kind => line.starts_with("{kind.words} "))
+  (kind, line[kind.words.size..].trim())
+}
+
 // It's about the photos from `start` up to, but not including, `end`.
 pub data Directive { line_number: Int, kind: Kind, start: Size, end: Size } where start < end
 

@@ -55,7 +55,7 @@ fn refuse_line(line_number: Int, message: Str) -> Refusal {
 fn read_listing(file: cli.FileOrDash?) -> Listing {
   input = io.reader_or_stdin(file?.path()).read_all() catch e { fail Refusal { message: "{e}" } }
   text = input.utf8() else fail Refusal { message: "the list of photos isn't UTF-8" }
-  listing = photos.read_list(text) catch e { fail refuse_line(e.line_number, e.problem.message) }
+  listing = photos.read_list(text) catch e { fail refuse_line(e.line_number, e.message) }
   if listing.story.is_empty() { fail Refusal { message: "the list has no photos" } }
 
   listing

@@ -24,6 +24,12 @@ pub Sides is Shown, FromText {
   }
 }
 
+pub fn is_proportions(word: Str) -> Bool { Sides.read(word) is not none }
+
+pub fn is_whole_number(word: Str) -> Bool {
+  not word.is_empty() and word.bytes.all(byte => byte.is_digit())
+}
+
 expect Sides.read("8.5x11") == Sides { width: 8.5, height: 11 }
 expect Sides.read("3:2") == Sides { width: 3, height: 2 }
 expect "{Sides { width: 8.5, height: 110 }}" == "8.5x110"

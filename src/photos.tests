@@ -34,18 +34,24 @@ test "a mistake is reported with its line" {
     ("rings 3:0", Problem.bad_proportions),
     ("rings 3:2 250", Problem.bad_proportions),
     ("rings 3:2 favorit", Problem.bad_proportions),
-    ("rings 3:2 100x80", Problem.two_proportions),
     ("rings 3:2 max=0", Problem.bad_limit),
     ("rings 3:2 max=9cm", Problem.bad_limit),
     ("rings 3:2 max=90 max=80", Problem.two_limits),
-    ("rings max=90 3:2", Problem.early_mark),
-    ("* rings 3:2", Problem.early_mark),
   )
   ending = each("\n", "\r\n", "\r")
-  expect read_list("# Church{ending}3:2{ending}{line}") fails BadLine {
-    line_number: 3,
-    problem: found,
-  } and found == problem
+  expect read_list("# Church{ending}3:2{ending}{line}") fails BadLine { line_number: 3, message }
+    and message == problem.message
+}
+
+test "a slip is reported with its line" {
+  (line, slip) = each(
+    ("rings 3:2 100x80", Slip.plain_proportions),
+    ("rings max=90 3:2", Slip.plain_mark),
+    ("* rings 3:2", Slip.plain_mark),
+  )
+  ending = each("\n", "\r\n", "\r")
+  expect read_list("# Church{ending}3:2{ending}{line}") fails BadLine { line_number: 3, message }
+    and message == slip.message
 }
 
 test "no photo is lost if the lines end in carriage returns alone" {
@@ -98,16 +104,29 @@ test "every photo is read with its proportions and marks" (entries: List<Entry>)
 }
 
 test "a name doesn't swallow a mark or another photo's proportions" {
-  (line, problem) = each(
-    ("rings favorite 3:2", Problem.early_mark),
-    ("vows* 3:2", Problem.early_mark),
-    ("rings MAX=90 3:2", Problem.early_mark),
-    ("rings 3:2 #was 4:5", Problem.two_proportions),
-    ("rings 3:2 at 16:30", Problem.two_proportions),
-    ("rings 3:2 max 100x80", Problem.two_proportions),
-    ("3:2, 2:3, 1:1", Problem.two_proportions),
+  (line, slip) = each(
+    ("rings favorite 3:2", Slip.plain_mark),
+    ("vows* 3:2", Slip.plain_mark),
+    ("rings MAX=90 3:2", Slip.plain_mark),
+    ("rings 3:2 #was 4:5", Slip.plain_proportions),
+    ("rings 3:2 at 16:30", Slip.plain_proportions),
+    ("rings 3:2 max 100x80", Slip.plain_proportions),
+    ("3:2, 2:3, 1:1", Slip.plain_proportions),
   )
-  expect read_list(line) fails BadLine { line_number: 1, problem: found } and found == problem
+  expect read_list(line) fails BadLine { line_number: 1, message } and message == slip.message
+}
+
+test "a line with several slips is refused for the highest in the table, or the leftmost" {
+  (name, slip) = each(
+    ("#1 * 1:1", Slip.numbered_photo),
+    ("own page (1:1) * 4X5", Slip.plain_proportions),
+    ("own page (1:1) *", Slip.plain_mark),
+    ("own page (1:1)", Slip.leading_direction),
+    ("(1:1) favourite max 9", Slip.disguised_proportions),
+    ("favourite max 9 (1:1)", Slip.disguised_favorite),
+    ("max 9 (1:1) favourite", Slip.disguised_limit),
+  )
+  expect read_list("{name} 3:2") fails BadLine { message, .. } and message == slip.message
 }
 
 // Something that she might put on a line, and what she'd mean by it.
@@ -212,8 +231,8 @@ test "a direction's mistake is reported with its line" {
     ("together at last", Problem.bad_proportions),
     ("new pages", Problem.bad_proportions),
   )
-  expect read_list("3:2\n{line}\n3:2\n3:2") fails BadLine { line_number: 2, problem: found }
-    and found == problem
+  expect read_list("3:2\n{line}\n3:2\n3:2") fails BadLine { line_number: 2, message }
+    and message == problem.message
 }
 
 test "the earliest of several mistakes is reported" {
@@ -307,5 +326,6 @@ test "a time of day is otherwise taken for proportions" {
 
 test "proportions and marks only take effect as they're properly written" {
   line = each("kiss (3:2)", "3:2 (favorite)", "3:2 favourite", "3:2 max = 90", "3:2 max:90")
-  expect read_list(line) fails BadLine { line_number: 1, problem: :bad_proportions }
+  expect read_list(line) fails BadLine { line_number: 1, message }
+    and message == Problem.bad_proportions.message
 }
