@@ -13,24 +13,8 @@ pub const perfect_score = 1_000_000_000_000
 // What the search proposes. A higher score is better.
 pub data Plan { pages: List<PagePlan>, score: Size }
 
-// Shares the photos out evenly, in a single row or column on each page. It isn't given a score.
-pub fn Plan.of_strips(direction: Direction, photo_count: Size, book: Album) -> Plan {
-  require book.page_count <= photo_count
-  claim if book.fits_strip(direction, photo_count.ceil_div(book.page_count)) {
-    result.has_strips_that_fit(direction, book)
-  }
-
-  (share, extra) = (photo_count / book.page_count, photo_count % book.page_count)
-  pages = List.filled_by(book.page_count, index => {
-    count = if index < extra { share + 1 } else { share }
-    PagePlan { count, nest: Nest.strip(direction, count) }
-  })
-
-  Plan { pages, score: 0 }
-}
-
-// The same, for pages that start at those places.
-pub fn Plan.of_strips_at(direction: Direction, starts: [Size]) -> Plan {
+// Makes each page of a sharing a single row or column. It isn't given a score.
+pub fn Plan.of_strips(direction: Direction, starts: [Size]) -> Plan {
   pages = List.filled_by(starts.size - 1, index => {
     count = starts[index + 1] - starts[index]
     PagePlan { count, nest: Nest.strip(direction, count) }

@@ -39,8 +39,8 @@ test "no score makes up for a favorite being the smallest" {
   expect layouts.map(layout => layout.score) == [2, 1, 99, 98]
 }
 
-test "strips share the photos out evenly" {
-  plan = Plan.of_strips(each(Direction.all), 11, Album { ..spread, page_count: 4 })
+test "strips have the pages of their sharing" {
+  plan = Plan.of_strips(each(Direction.all), [0, 3, 6, 9, 11])
   expect plan.pages.map(page => page.count) == [3, 3, 3, 2]
 }
 

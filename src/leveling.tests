@@ -11,7 +11,7 @@ fn columns(list: Str, score: Size = 0) -> Layout {
 
   story = photos.read_list(list.replace("|", "\n").replace(",", "\n")).story
   book = Album { page: Sides { width: 300, height: 300 }, page_count: starts.size - 1, gap: 10 }
-  Plan { ..Plan.of_strips_at(:column, starts), score }.solve(story, book) else panic("they fit")
+  Plan { ..Plan.of_strips(:column, starts), score }.solve(story, book) else panic("they fit")
 }
 
 fn heights(list: Str, step: Spacing) -> List<Number> {

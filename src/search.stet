@@ -1,4 +1,4 @@
-// Shares the story out over the pages, and finds the best layouts of the whole album.
+// Finds the best layouts of the whole album.
 import parallel
 import ./album { Album }
 import ./breaks { Breaks }
@@ -9,30 +9,8 @@ import ./layouts { Layout, PagePlan, Plan }
 import ./nesting { Nester, Run }
 import ./measure { Count }
 import ./photos { Photo }
-import ./sharing { Guesser }
+import ./sharing
 import ./sketches { Canvas }
-
-// Without directions, how many photos a page break may move from where an even share would put it.
-const break_leeway = 3
-
-// Returns how many photos may come before a page, so that every page has at least one.
-fn starts(page: Int, page_count: Int, photo_count: Size) -> List<Size> {
-  even = photo_count * page / page_count
-  if page == 0 or page == page_count { return [even] }
-
-  lowest = max(even - break_leeway, page)
-  highest = min(even + break_leeway, photo_count - (page_count - page))
-  List.filled_by(highest - lowest + 1, index => lowest + index)
-}
-
-fn even_runs(page_count: Count, photo_count: Size) -> List<List<Run>> {
-  List.filled_by(page_count, page => {
-    ends = starts(page + 1, page_count, photo_count)
-    starts(page, page_count, photo_count).flat_map(start => {
-      ends.filter(end => start < end).map(end => Run { start, end })
-    })
-  })
-}
 
 // Two scores that are closer than this may be equal but for rounding.
 const score_tolerance = 1e-9
@@ -119,20 +97,17 @@ pub fn best_layouts(story: [Photo], breaks: Breaks, book: Album, wanted: Count) 
     }
   }
 
-  guide = if breaks.directives.is_empty() { none } else { guide_for(story, breaks, book) }
-  runs = match guide {
-    some(starts) => sharing.runs_near(starts, breaks)
-    none => even_runs(book.page_count, story.size)
-  }
-
+  proposal = sharing.propose(story, breaks, book)
   var found = List<Layout>()
-  for plan in best_plans(runs, story, book, wanted) {
+  for plan in best_plans(proposal.runs, story, book, wanted) {
     invariant every layout in found { layout.has_full_pages(book) }
 
     if plan.solve(story, book) is some(layout) { found.push(layout) }
   }
 
-  if found.is_empty() and last_resort(story, guide, book) is some(layout) { found.push(layout) }
+  if found.is_empty() and last_resort(proposal.fallback, story, book) is some(layout) {
+    found.push(layout)
+  }
 
   layouts.rank(edit found)
   if not found.all(layout => layout.obeys(breaks.directives)) {
@@ -143,38 +118,9 @@ pub fn best_layouts(story: [Photo], breaks: Breaks, book: Album, wanted: Count) 
 }
 
 // Rounding can hide every layout from the search, if a photo has to be a speck beside the gaps.
-fn last_resort(story: [Photo], guide: List<Size>?, book: Album) -> Layout? {
-  strips(:row, story, guide, book) else strips(:column, story, guide, book)
-}
-
-fn strips(direction: Direction, story: [Photo], guide: List<Size>?, book: Album) -> Layout? {
-  plan = match guide {
-    some(starts) => Plan.of_strips_at(direction, starts)
-    none => Plan.of_strips(direction, story.size, book)
-  }
-
-  plan.solve(story, book)
-}
-
-spec fn fits_strips(starts: [Size], direction: Direction, book: Album) -> Bool {
-  every page in 1..starts.size { book.fits_strip(direction, starts[page] - starts[page - 1]) }
-}
-
-// Prefers a sharing whose pages could each be one row or column, since that's sure to fit.
-fn guide_for(story: [Photo], breaks: Breaks, book: Album) -> List<Size> {
-  require book.has_room(), breaks.photo_count() == story.size
-  claim every direction: Direction {
-    every most: Size {
-      if book.fits_strip(direction, most) and breaks.can_be_obeyed(book.page_count, most) {
-        fits_strips(result, :row, book) or fits_strips(result, :column, book)
-      }
-    }
-  }
-
-  guesser = Guesser(story, Canvas(story, book))
-  sharing.best_guess(breaks, book.page_count, book.longest_strip(story.size), guesser)
-    else sharing.best_guess(breaks, book.page_count, story.size, guesser)
-    else panic("the page count is allowed")
+fn last_resort(starts: [Size], story: [Photo], book: Album) -> Layout? {
+  Plan.of_strips(:row, starts).solve(story, book)
+    else Plan.of_strips(:column, starts).solve(story, book)
 }
 
 fn best_plans(runs: [List<Run>], story: [Photo], book: Album, wanted: Count) -> List<Plan> {

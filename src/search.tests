@@ -152,17 +152,13 @@ test "of the pages that would spare every favorite, only the best are joined" (
   gap: Gap,
 ) {
   story = story_of(samples)
-  runs = album_options(even_runs(3, story.size), story, album_of(story, 3, gap), 2)
-    .flat_map(options => options)
+  book = album_of(story, 3, gap)
+  proposal = sharing.propose(story, Breaks([], story.size), book)
+  runs = album_options(proposal.runs, story, book, 2).flat_map(options => options)
   favorites = runs.flat_map(((_, pages)) => pages.drafts).filter(page => page.safety < 0)
   for (_, pages) in runs {
     expect pages.drafts.count(page => favorites.all(other => page.safety > -other.safety)) <= 2
   }
-}
-
-test "a page break is within three photos of an even share, and leaves each page a photo" {
-  expect starts(1, 2, 20) == [7, 8, 9, 10, 11, 12, 13]
-  expect List.filled_by(4, page => starts(page, 3, 4)) == [[0], [1, 2], [2, 3], [4]]
 }
 
 test "nothing is found if the gap is wider than the page" {

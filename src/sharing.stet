@@ -1,15 +1,109 @@
-// Shares the story over the pages as the directions allow, before any page is nested.
+// Shares the story over the pages, before any page is nested. Without directions, the page breaks
+// stay near an even share. With them, they stay near a guide: the sharing that looks best of those
+// that obey.
+import ./album { Album }
 import ./breaks { Breaks }
 import ./directions
+import ./geometry { Direction }
 import ./measure { Count }
 import ./nesting { Run }
 import ./photos { Photo }
 import ./sketches { Canvas, Outline }
 
-// Has each photo's outline, from which a page's score is guessed.
-pub type Guesser { canvas: Canvas, outlines: List<Outline> }
+pub data Proposal {
+  runs: List<List<Run>>,  // The runs of photos that each page might get.
+  fallback: List<Size>,   // The sharing to use if none of those makes a layout.
+}
 
-pub fn Guesser.new(story: [Photo], canvas: Canvas) -> Guesser {
+// Says that a sharing's pages could all be single rows, or all be single columns.
+pub spec fn fits_in_strips(starts: [Size], book: Album) -> Bool {
+  (every page in 1..starts.size { book.fits_strip(:row, starts[page] - starts[page - 1]) })
+    or every page in 1..starts.size { book.fits_strip(:column, starts[page] - starts[page - 1]) }
+}
+
+pub fn propose(story: [Photo], breaks: Breaks, book: Album) -> Proposal {
+  require book.page_count <= story.size, book.has_room(), breaks.photo_count() == story.size
+  claim every direction: Direction {
+    if breaks.directives.is_empty()
+        and book.fits_strip(direction, story.size.ceil_div(book.page_count)) {
+      fits_in_strips(result.fallback, book)
+    }
+  }
+
+  claim every direction: Direction {
+    every most: Size {
+      if not breaks.directives.is_empty()
+          and book.fits_strip(direction, most)
+          and breaks.can_be_obeyed(book.page_count, most) {
+        fits_in_strips(result.fallback, book)
+      }
+    }
+  }
+
+  if breaks.directives.is_empty() {
+    Proposal {
+      runs: runs_near_even(book.page_count, story.size),
+      fallback: even_sharing(book.page_count, story.size),
+    }
+  } else {
+    guide = guide_for(story, breaks, book)
+    Proposal { runs: runs_near(guide, breaks), fallback: guide }
+  }
+}
+
+// Gives the photos that are left over to the first pages, so 11 on 4 pages are 3, 3, 3 and 2.
+fn even_sharing(page_count: Count, photo_count: Size) -> List<Size> {
+  claim directions.has_pages(result, page_count, photo_count.ceil_div(page_count))
+
+  (share, extra) = (photo_count / page_count, photo_count % page_count)
+  List.filled_by(page_count + 1, page => page * share + min(page, extra))
+}
+
+// Without directions, how many photos a page break may move from where an even share would put it.
+const even_leeway = 3
+
+// Returns the places where a page might start, so that every page has at least one photo. Unlike
+// `even_sharing`, it rounds each break down, so 11 photos on 4 pages vary around 2, 3, 3 and 3.
+// Making either follow the other would change which layouts are printed.
+fn starts_near_even(page: Int, page_count: Int, photo_count: Size) -> List<Size> {
+  even = photo_count * page / page_count
+  if page == 0 or page == page_count { return [even] }
+
+  lowest = max(even - even_leeway, page)
+  highest = min(even + even_leeway, photo_count - (page_count - page))
+  List.filled_by(highest - lowest + 1, index => lowest + index)
+}
+
+fn runs_near_even(page_count: Count, photo_count: Size) -> List<List<Run>> {
+  List.filled_by(page_count, page => {
+    ends = starts_near_even(page + 1, page_count, photo_count)
+    starts_near_even(page, page_count, photo_count).flat_map(start => {
+      ends.filter(end => start < end).map(end => Run { start, end })
+    })
+  })
+}
+
+// Prefers a sharing whose pages could each be one row or column, since that's sure to fit.
+fn guide_for(story: [Photo], breaks: Breaks, book: Album) -> List<Size> {
+  require book.has_room(), breaks.photo_count() == story.size
+  claim every direction: Direction {
+    every most: Size {
+      if book.fits_strip(direction, most) and breaks.can_be_obeyed(book.page_count, most) {
+        fits_in_strips(result, book)
+      }
+    }
+  }
+
+  guesser = Guesser(story, Canvas(story, book))
+  best_guess(breaks, book.page_count, book.longest_strip(story.size), guesser)
+    else best_guess(breaks, book.page_count, story.size, guesser)
+    else panic("the page count is allowed")
+}
+
+// Has each photo's outline, from which a page's score is guessed.
+type Guesser { canvas: Canvas, outlines: List<Outline> }
+
+fn Guesser.new(story: [Photo], canvas: Canvas) -> Guesser {
   Guesser { canvas, outlines: story.map(photo => canvas.outline_of(photo)) }
 }
 
@@ -87,7 +181,7 @@ fn add_page(before: Routes, pages: Count, breaks: Breaks, most: Size, guesser: G
 
 // Returns the sharing with the best guessed score, of those that obey the directions with no more
 // than `most` photos on a page.
-pub fn best_guess(breaks: Breaks, page_count: Count, most: Size, guesser: Guesser) -> List<Size>? {
+fn best_guess(breaks: Breaks, page_count: Count, most: Size, guesser: Guesser) -> List<Size>? {
   claim if breaks.can_be_obeyed(page_count, most) { result is not none }
   claim if result is some(starts) { directions.has_pages(starts, page_count, most) }
 
@@ -165,7 +259,7 @@ fn allowances(guide: [Size], photo_count: Size) -> List<Int> {
 
 // Returns the runs of photos that each page might get, given a sharing that obeys the directions.
 // Each run is part of some such sharing, and so is any chain of them.
-pub fn runs_near(guide: [Size], breaks: Breaks) -> List<List<Run>> {
+fn runs_near(guide: [Size], breaks: Breaks) -> List<List<Run>> {
   allowed = allowances(guide, breaks.photo_count())
   var pages = List<List<Run>>(), starts: List<Size> = [0]
   for page in 1..guide.size {

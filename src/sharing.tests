@@ -3,6 +3,17 @@ import ./directions { Directive }
 import ./helpers { Sample, Wishes, directives_of, every_sharing, obeys, story_of }
 import ./measure { Sides }
 
+test "a page break is within three photos of an even share, and leaves each page a photo" {
+  expect starts_near_even(1, 2, 20) == [7, 8, 9, 10, 11, 12, 13]
+  expect List.filled_by(4, page => starts_near_even(page, 3, 4)) == [[0], [1, 2], [2, 3], [4]]
+}
+
+test "the fallback gives the extra photos to the first pages, but the search rounds down" {
+  expect even_sharing(4, 11) == [0, 3, 6, 9, 11]
+  expect even_sharing(2, 21) == [0, 11, 21]
+  expect starts_near_even(1, 2, 21) == [7, 8, 9, 10, 11, 12, 13]
+}
+
 type Few = List<Sample> where 1 <= it.size <= 9
 
 fn guess_sizes(
