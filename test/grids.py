@@ -5,8 +5,9 @@ import random
 import sys
 
 sys.dont_write_bytecode = True
-from leveling import read_layouts, size_of
-from printed_rules import SHAPES, Photo, bounds_of, make_story, run
+from support.program import album_of, run
+from support.rects import bounds_of, size_of
+from support.stories import SHAPES, Photo, make_story
 
 # Each of these is one shape, however it's written.
 SPELLINGS = [[shape] for shape in SHAPES] + [["3:2", "6000:4000", "0.3:0.2"], ["1:1", "7:7"]]
@@ -39,8 +40,8 @@ def grids(count, slope, width, height, gap):
 
 def check(story, page_count, width, height, gap, top):
     """The width and the height are inside margins of 10, which is never less than half a gap here."""
-    options = f"--page {width + 20}x{height + 20} --gap {gap} --margin 10 --pages {page_count} --top {top}"
-    first = read_layouts(run(story, options))[0]
+    album = album_of(page_count, width + 20, height + 20, gap, margin=10)
+    first = run(story, album, top=top).layouts[0]
     pages = [page for page in first.pages if all(label.endswith("like") for label in page.labels)]
     assert pages
     for page in pages:
@@ -49,7 +50,7 @@ def check(story, page_count, width, height, gap, top):
         score = log_score(map(math.prod, sizes), block_area, len(story), page_count)
         slope = sizes[0][0] / sizes[0][1]
         for grid in grids(len(sizes), slope, width, height, gap):
-            assert log_score(*grid, len(story), page_count) < score + 1e-9, (options, len(sizes), slope)
+            assert log_score(*grid, len(story), page_count) < score + 1e-9, (album, top, len(sizes), slope)
 
 
 if __name__ == "__main__":

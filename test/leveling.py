@@ -1,43 +1,20 @@
 #!/usr/bin/env python3
 """Levels what $PROGRAM prints without --level by hand, and compares that with what it prints with it."""
 import random
-import re
 import sys
-from collections import Counter, namedtuple
+from collections import Counter
 from fractions import Fraction
 
 sys.dont_write_bytecode = True
-from printed_rules import (
-    LENGTH, Album, bounds_of, cells_of, check_rounding, first_cut, make_scenes, make_story, number, rect_of, run,
-)
+from support.program import Layout, album_of, run
+from support.rects import bounds_of, first_cut, size_of
+from support.rounding import check_rounding
+from support.stories import make_scenes, make_story
 
-Page = namedtuple("Page", "title labels rects margins")
-Layout = namedtuple("Layout", "score has_warning pages")
+PAGE_SIZES = [(300, 300), (350, 250), (210, 297)]
 
 # Counts what the generated albums ran into.
 seen = Counter()
-
-
-def size_of(rect):
-    return rect.right - rect.left, rect.bottom - rect.top
-
-
-def read_page(text):
-    title, _, *rows, margins = text.splitlines()
-    rects = [rect_of(row) for row in rows]
-    labels = [cells_of(row)[0] for row in rows]
-    return Page(title, labels, rects, [number(length) for length in re.findall(LENGTH, margins)])
-
-
-def read_layouts(output):
-    return [
-        Layout(
-            re.search(r"score ([\d.]+)", text)[1],
-            "a favorite is the smallest" in text,
-            [read_page(page) for page in re.findall(r"^Page .*?^Leftover[^\n]*", text, re.M | re.S)],
-        )
-        for text in output.split("=== Layout")[1:]
-    ]
 
 
 def equation(rects, gap):
@@ -99,22 +76,19 @@ def level_layout(layout, gap, step):
     return Layout(layout.score, has_warning, pages)
 
 
-def check(story, page_count, page, gap, margin, top, step, places=None):
-    options = f"--page {page} --gap {gap} --margin {margin} --pages {page_count} --top {top}"
-    chosen = read_layouts(run(story, options))
-    expected = [level_layout(layout, Fraction(gap), Fraction(step)) for layout in chosen]
-    options += f" --level {step}"
-    output = run(story, options)
-    printed = read_layouts(output)
-    assert sorted(printed) == sorted(expected), (options, story)
+def check(story, album, top, level, places=None):
+    chosen = run(story, album, top=top).layouts
+    expected = [level_layout(layout, album.gap, Fraction(level)) for layout in chosen]
+    output = run(story, album, top=top, level=level)
+    printed, case = output.layouts, (album, top, level, story)
+    assert sorted(printed) == sorted(expected), case
     if places is not None:
-        album = Album(page_count, *map(Fraction, (*page.split("x"), gap, margin)))
-        check_rounding(output, run(story, f"{options} --decimals {places}"), places, story, album)
+        check_rounding(output, run(story, album, top=top, level=level, decimals=places), places, story, album)
 
-    keys = [(layout.has_warning, -float(layout.score)) for layout in printed]
-    assert keys == sorted(keys), (options, story)
+    keys = [(layout.has_warning, -layout.score) for layout in printed]
+    assert keys == sorted(keys), case
     if all(old.has_warning == new.has_warning for old, new in zip(chosen, expected)):
-        assert printed == expected, (options, story)
+        assert printed == expected, case
     seen["reordered"] += printed != expected
 
 
@@ -123,24 +97,27 @@ if __name__ == "__main__":
     for _ in range(120):
         story = make_story(rng, rng.randint(1, 14))
         page_count = rng.randint(1, min(len(story), 7))
-        page, gap = rng.choice(["300x300", "350x250", "210x297"]), rng.choice(["0", "3.175", "5", "40"])
-        check(story, page_count, page, gap, rng.choice(["0", "12.7"]), 8, rng.choice(["0", "15.5", "60", "999"]))
+        page, gap = rng.choice(PAGE_SIZES), rng.choice(["0", "3.175", "5", "40"])
+        album = album_of(page_count, *page, gap, rng.choice(["0", "12.7"]))
+        check(story, album, top=8, level=rng.choice(["0", "15.5", "60", "999"]))
 
     for _ in range(20):
-        check(*make_scenes(rng, rng.randint(1, 40), [1, 1, 2, 3, 5, 8, 13]), "300x250", "15", "5", 3, "200")
+        story, page_count = make_scenes(rng, rng.randint(1, 40), [1, 1, 2, 3, 5, 8, 13])
+        check(story, album_of(page_count, 300, 250, "15", "5"), top=3, level="200")
 
     # A small photo faces a full page, whose gaps may not fit in its height.
     for _ in range(20):
         story = make_story(rng, rng.randint(3, 7))
         story[0] = story[0]._replace(limit=rng.choice(["10", "20", "30"]), directions=[("own page", None)])
-        check(story, 2, "300x300", "10", "0", 8, "999")
+        check(story, album_of(2, 300, 300, "10", "0"), top=8, level="999")
 
     # A very long album, and a crowded spread.
-    check(make_story(rng, 1000), 200, "300x300", "4", "0", 3, "15")
-    check(make_story(rng, 80), 2, "400x600", "2", "0", 1, "999")
+    check(make_story(rng, 1000), album_of(200, 300, 300, "4", "0"), top=3, level="15")
+    check(make_story(rng, 80), album_of(2, 400, 600, "2", "0"), top=1, level="999")
     assert all(seen[case] for case in ["leveled", "too tall", "no room", "reordered"]), seen
 
     # Rounding puts no step back into a leveled spread.
     for _ in range(60):
-        story, page = make_story(rng, rng.randint(2, 10)), rng.choice(["300x300", "350x250", "210x297"])
-        check(story, 2, page, rng.choice(["4.5", "5"]), rng.choice(["0", "10"]), 2, "60", rng.randint(0, 1))
+        story, page = make_story(rng, rng.randint(2, 10)), rng.choice(PAGE_SIZES)
+        album = album_of(2, *page, rng.choice(["4.5", "5"]), rng.choice(["0", "10"]))
+        check(story, album, top=2, level="60", places=rng.randint(0, 1))
