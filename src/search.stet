@@ -4,7 +4,7 @@ import ./album { Album }
 import ./breaks { Breaks }
 import ./drafts { Contenders, Draft }
 import ./geometry { Direction }
-import ./grids
+import ./grids { GridFinder }
 import ./layouts { Layout, PagePlan, Plan }
 import ./nesting { Nester, Run }
 import ./measure { Count }
@@ -12,30 +12,17 @@ import ./photos { Photo }
 import ./sharing
 import ./sketches { Canvas }
 
-// Two scores that are closer than this may be equal but for rounding.
-const score_tolerance = 1e-9
-
-// Returns the grids that beat all of a run's pages. One that only ties may be among them already.
-fn missed_grids(pages: [Draft], run: [Photo], canvas: Canvas) -> List<Draft> {
-  grids.of(run, canvas)
-    .map(sketch => Draft.of_page(sketch, canvas))
-    .filter(grid => pages.all(page => grid.score > page.score + score_tolerance))
-}
-
 fn nest_runs(
   runs: [Run],
   story: [Photo],
   canvas: Canvas,
+  finder: GridFinder,
   wanted: Count,
-  tries_grids: Bool,
 ) -> drafts.Options {
   var nester = Nester(story, canvas)
   runs.map(run => {
     var pages = nester.pages(run, wanted).map(sketch => Draft.of_page(sketch, canvas))
-    if tries_grids {
-      pages.append(missed_grids(pages, story[run.start..run.end], canvas))
-    }
-
+    pages.append(finder.missed(story[run.start..run.end], pages))
     (run, Contenders(pages, wanted))
   })
 }
@@ -51,8 +38,8 @@ fn album_options(
   var seen = Set<Run>()
   batches = runs.map(of_page => of_page.filter(run => seen.add(run)))
   canvas = Canvas(story, book)
-  tries_grids = not story.any(photo => photo.is_favorite)
-  nested = parallel.map(batches, batch => nest_runs(batch, story, canvas, wanted, tries_grids))
+  finder = GridFinder(story, canvas)
+  nested = parallel.map(batches, batch => nest_runs(batch, story, canvas, finder, wanted))
   by_run = Map.of_pairs(drafts.without_needless_safety(nested, wanted).flat_map(batch => batch))
   runs.map(of_page => of_page.map(run => (run, by_run[run])))
 }
