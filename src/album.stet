@@ -1,6 +1,6 @@
 // The album's pages, and the part of each that photos may use.
 import big { Integer }
-import ./geometry { Direction, Extent, Rect, at_most_chains }
+import ./geometry { Flow, Extent, Rect, at_most_chains }
 import ./measure { Count, Sides, Spacing }
 
 pub data Album { page: Sides, page_count: Count, gap: Spacing, margin: Spacing = 0 }
@@ -45,14 +45,14 @@ pub spec fn Album.is_used_up_by(self, rect: Rect, side: Side) -> Bool {
 }
 
 // Says that one row or column of so many photos fits on any page, if the photos are small enough.
-pub spec fn Album.fits_strip(self, direction: Direction, count: Int) -> Bool {
+pub spec fn Album.fits_strip(self, flow: Flow, count: Int) -> Bool {
   // These are doubled, so that half a gap is a whole number.
   margin = 2 * @margin.units
   at_fold = if @page_count == 1 { margin } else { max(margin, @gap.units) }
   width = 2 * @page.width.units - margin - at_fold
   height = 2 * @page.height.units - 2 * margin
   gaps = 2 * (count - 1) * @gap.units
-  width > 0 and height > 0 and gaps < if direction is :row { width } else { height }
+  width > 0 and height > 0 and gaps < if flow is :row { width } else { height }
 }
 
 // Returns the part of a page that photos may use, which has the same size on every page. Leaving

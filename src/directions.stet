@@ -1,5 +1,4 @@
-// What the photographer may say about where pages begin. The list calls these directions, and the
-// code calls them directives, since a Direction is a row or a column.
+// What the photographer may say about where pages begin.
 //
 // A place in the story is the number of photos before it. A sharing lists the place where each page
 // starts, and then the story's end, so [0, 2, 5] has two photos on page 1 and three on page 2.

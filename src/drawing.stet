@@ -12,7 +12,7 @@ const photos_that_fit = 16
 // A character is about twice as tall as it's wide.
 const character_height = 2.0
 
-// One direction of a page, and how many cells it's drawn in.
+// A page's width or its height, and how many cells it's drawn in.
 data Axis { length: F64, cells: Size }
 
 fn Axis.new(length: F64, cell_length: F64) -> Axis {

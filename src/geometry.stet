@@ -8,7 +8,8 @@ import ./measure { Sides, Spacing }
 
 part proofs/geometry
 
-pub type Direction = row | column
+// Whether a block's parts are side by side, or one above another.
+pub type Flow = row | column
 
 // Says that a / a_scale <= b / b_scale.
 pub spec fn at_most(a: Int, a_scale: Int, b: Int, b_scale: Int) -> Bool {
@@ -45,8 +46,8 @@ pub fn Extent.has_area(self) -> Bool {
 }
 
 // Says that a row of this size has some height, or that a column has some width.
-pub spec fn Extent.has_thickness(self, direction: Direction) -> Bool {
-  match direction {
+pub spec fn Extent.has_thickness(self, flow: Flow) -> Bool {
+  match flow {
     :row => @height.value() > 0
     :column => @width.value() > 0
   }
@@ -80,8 +81,8 @@ pub spec fn Extent.spans(self, room: Extent) -> Bool {
 }
 
 // Says that the gaps of one row or column of so many photos would leave some room for the photos.
-pub spec fn Extent.fits_strip(self, direction: Direction, count: Int, gap: Spacing) -> Bool {
-  length = match direction {
+pub spec fn Extent.fits_strip(self, flow: Flow, count: Int, gap: Spacing) -> Bool {
+  length = match flow {
     :row => @width.value()
     :column => @height.value()
   }
@@ -205,10 +206,10 @@ fn Shape.beside(self, second: Shape, gap: Spacing) -> Shape {
 }
 
 // The equation of a row or a column of `a` and `b`. `rest_fits` proves that it's the right one.
-pub spec fn Shape.joins(self, a: Shape, b: Shape, direction: Direction, gap: Spacing) -> Bool {
+pub spec fn Shape.joins(self, a: Shape, b: Shape, flow: Flow, gap: Spacing) -> Bool {
   (a_width, a_height, a_offset) = (a.per_width.value(), a.per_height.value(), a.offset.value())
   (b_width, b_height, b_offset) = (b.per_width.value(), b.per_height.value(), b.offset.value())
-  match direction {
+  match flow {
     :row => @per_width.value() == a_width * b_width
       and @per_height.value() == a_height * b_width + b_height * a_width
       and @offset.value() == a_offset * b_width + b_offset * a_width + gap.units * a_width * b_width
@@ -220,15 +221,15 @@ pub spec fn Shape.joins(self, a: Shape, b: Shape, direction: Direction, gap: Spa
 }
 
 // Says that this is the shape of one row or column of photos, whose gaps add up to `gaps`.
-pub spec fn Shape.is_strip(self, direction: Direction, gaps: Int) -> Bool {
-  match direction {
+pub spec fn Shape.is_strip(self, flow: Flow, gaps: Int) -> Bool {
+  match flow {
     :row => @offset.value() == gaps * @per_width.value()
     :column => @offset.value() == -gaps * @per_height.value()
   }
 }
 
 // Returns the shape of a row or a column of two blocks.
-pub fn Direction.join(self, first: Shape, second: Shape, gap: Spacing) -> Shape {
+pub fn Flow.join(self, first: Shape, second: Shape, gap: Spacing) -> Shape {
   claim result.joins(first, second, self, gap)
 
   match self {
@@ -288,13 +289,13 @@ pub fn Rect.center(self, size: Extent) -> Rect {
 fn Rect.transposed(take self) -> Rect { Rect { x: @y, y: @x, size: @size.transposed() } }
 
 // Says that `a` and `b` are exactly a gap apart, and that their other edges are this rectangle's.
-pub spec fn Rect.is_cut_into(self, a: Rect, b: Rect, direction: Direction, gap: Spacing) -> Bool {
+pub spec fn Rect.is_cut_into(self, a: Rect, b: Rect, flow: Flow, gap: Spacing) -> Bool {
   a.scale() == b.scale()
     and a.left() * @scale() == @left() * a.scale()
     and a.top() * @scale() == @top() * a.scale()
     and b.right() * @scale() == @right() * b.scale()
     and b.bottom() * @scale() == @bottom() * b.scale()
-    and match direction {
+    and match flow {
       :row => b.left() - a.right() == gap.units * a.scale()
         and a.top() == b.top()
         and a.bottom() == b.bottom()
@@ -313,11 +314,11 @@ fn Rect.cut_row(self, first: Shape, gap: Spacing) -> (Rect, Rect) {
 }
 
 // Returns a rectangle of the first shape, and what's left after it and a gap.
-pub fn Rect.cut(self, direction: Direction, first: Shape, gap: Spacing) -> (Rect, Rect) {
-  claim @is_cut_into(result.0, result.1, direction, gap)
+pub fn Rect.cut(self, flow: Flow, first: Shape, gap: Spacing) -> (Rect, Rect) {
+  claim @is_cut_into(result.0, result.1, flow, gap)
   claim first.allows(result.0.size)
 
-  match direction {
+  match flow {
     :row => @cut_row(first, gap)
     :column => {
       (top, rest) = @transposed().cut_row(first.transposed(), gap)

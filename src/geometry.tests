@@ -4,8 +4,8 @@ import ./measure { Positive }
 fn shape(width: Positive, height: Positive) -> Shape { Shape.of(Sides { width, height }) }
 
 test "a portrait beside two stacked landscapes" {
-  stack = Direction.column.join(shape(3, 2), shape(3, 2), 10)
-  all = Direction.row.join(shape(2, 3), stack, 10)
+  stack = Flow.column.join(shape(3, 2), shape(3, 2), 10)
+  all = Flow.row.join(shape(2, 3), stack, 10)
   size = all.as_tall_as(Extent.of(Sides { width: 1, height: 210 }))
   whole = Rect { x: Integer.from_int(0), y: Integer.from_int(0), size }
   (portrait, rest) = whole.cut(:row, shape(2, 3), 10)

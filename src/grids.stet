@@ -8,7 +8,7 @@
 // - The run's photos have one shape and no limits, so that all of them can be the same size.
 // - It beats every nesting of the run. One that only ties may be among those already.
 import ./drafts { Draft }
-import ./geometry { Direction }
+import ./geometry { Flow }
 import ./measure { Count }
 import ./photos { Photo }
 import ./sketches { Canvas, Sketch }
@@ -41,18 +41,13 @@ fn are_alike(run: [Photo]) -> Bool {
 }
 
 // Returns a row or a column that has the same block so many times.
-fn repeated(
-  block: Frozen<Sketch>,
-  count: Count,
-  direction: Direction,
-  canvas: Canvas,
-) -> Frozen<Sketch> {
+fn repeated(block: Frozen<Sketch>, count: Count, flow: Flow, canvas: Canvas) -> Frozen<Sketch> {
   if count == 1 { return block }
 
-  first = repeated(block, count / 2, direction, canvas)
-  second = repeated(block, count - count / 2, direction, canvas)
-  outline = canvas.join(direction, first.outline, second.outline)
-  Frozen.of(Sketch { outline, parts: :pair(direction, first, second) })
+  first = repeated(block, count / 2, flow, canvas)
+  second = repeated(block, count - count / 2, flow, canvas)
+  outline = canvas.join(flow, first.outline, second.outline)
+  Frozen.of(Sketch { outline, parts: :pair(flow, first, second) })
 }
 
 // Returns every grid of equal rows of these like photos that fits on a page.

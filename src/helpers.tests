@@ -1,7 +1,7 @@
 import ./album { Album }
 import ./breaks { Breaks }
 import ./directions { Directive }
-import ./geometry { Direction, Rect }
+import ./geometry { Flow, Rect }
 import ./layouts { Layout }
 import ./measure { Count, Number, Sides }
 import ./photos { Photo }
@@ -41,9 +41,9 @@ pub fn every_nest(count: Size) -> List<Nest> {
   var nests = List<Nest>()
   for cut in 1..count {
     for first in every_nest(cut) {
-      for direction in Direction.all {
-        if first is :pair(inner, _, _, _) and inner == direction { continue }
-        for second in every_nest(count - cut) { nests.push(:pair(direction, cut, first, second)) }
+      for flow in Flow.all {
+        if first is :pair(inner, _, _, _) and inner == flow { continue }
+        for second in every_nest(count - cut) { nests.push(:pair(flow, cut, first, second)) }
       }
     }
   }
@@ -57,12 +57,9 @@ expect [1, 2, 3, 4, 5, 6].map(count => every_nest(count).size) == [1, 2, 6, 22, 
 pub fn sketch_of(nest: Nest, run: [Photo], canvas: Canvas) -> Frozen<Sketch> {
   Frozen.of(match nest {
     :photo => Sketch { outline: canvas.outline_of(run[0]), parts: :photo }
-    :pair(direction, count, first, second) => {
+    :pair(flow, count, first, second) => {
       (a, b) = (sketch_of(first, run[..count], canvas), sketch_of(second, run[count..], canvas))
-      Sketch {
-        outline: canvas.join(direction, a.outline, b.outline),
-        parts: :pair(direction, a, b),
-      }
+      Sketch { outline: canvas.join(flow, a.outline, b.outline), parts: :pair(flow, a, b) }
     }
   })
 }

@@ -1,7 +1,7 @@
 // Whole layouts with exact rectangles, and the order that they rank in.
 import ./album { Album }
 import ./directions { Directive }
-import ./geometry { Direction, Rect }
+import ./geometry { Flow, Rect }
 import ./photos { Photo }
 import ./solver { Nest, Page, Picture }
 
@@ -14,18 +14,18 @@ pub const perfect_score = 1_000_000_000_000
 pub data Plan { pages: List<PagePlan>, score: Size }
 
 // Makes each page of a sharing a single row or column. It isn't given a score.
-pub fn Plan.of_strips(direction: Direction, starts: [Size]) -> Plan {
+pub fn Plan.of_strips(flow: Flow, starts: [Size]) -> Plan {
   pages = List.filled_by(starts.size - 1, index => {
     count = starts[index + 1] - starts[index]
-    PagePlan { count, nest: Nest.strip(direction, count) }
+    PagePlan { count, nest: Nest.strip(flow, count) }
   })
 
   Plan { pages, score: 0 }
 }
 
-pub spec fn Plan.has_strips_that_fit(self, direction: Direction, book: Album) -> Bool {
+pub spec fn Plan.has_strips_that_fit(self, flow: Flow, book: Album) -> Bool {
   every page in @pages {
-    page.nest.is_strip(direction) and book.fits_strip(direction, page.count)
+    page.nest.is_strip(flow) and book.fits_strip(flow, page.count)
   }
 }
 
@@ -90,9 +90,9 @@ fn solve_page(nest: Nest, run: [Photo], book: Album, side: album.Side) -> Page? 
   claim if result is some(page) { page.pictures.map(picture => picture.photo) == run }
   claim if result is some(page) { is_tidy(page, book, side) and is_full_size(page, book, side) }
   claim if result is some(page) { is_centered(page, book, side) }
-  claim every direction: Direction {
-    if nest.is_strip(direction)
-        and book.fits_strip(direction, run.size)
+  claim every flow: Flow {
+    if nest.is_strip(flow)
+        and book.fits_strip(flow, run.size)
         and (side is :single) == (book.page_count == 1) {
       result is not none
     }
@@ -175,8 +175,8 @@ pub fn Plan.solve(self, story: [Photo], book: Album) -> Layout? {
   require @pages.size == book.page_count, @pages.sum(page => page.count) == story.size
   claim if result is some(layout) { layout.lays_out(story, book) and layout.keeps_off_fold(book) }
   claim if result is some(layout) { layout.has_full_pages(book) }
-  claim every direction: Direction {
-    if @has_strips_that_fit(direction, book) { result is not none }
+  claim every flow: Flow {
+    if @has_strips_that_fit(flow, book) { result is not none }
   }
 
   var pages = List<Page>(), start = 0

@@ -40,7 +40,7 @@ test "no score makes up for a favorite being the smallest" {
 }
 
 test "strips have the pages of their sharing" {
-  plan = Plan.of_strips(each(Direction.all), [0, 3, 6, 9, 11])
+  plan = Plan.of_strips(each(Flow.all), [0, 3, 6, 9, 11])
   expect plan.pages.map(page => page.count) == [3, 3, 3, 2]
 }
 

@@ -1,7 +1,7 @@
 // Looks for good ways to nest a run of photos on one page. It builds each run's blocks from those
 // of shorter runs, and keeps the best block of each shape, since only the page knows which it
 // needs.
-import ./geometry { Direction }
+import ./geometry { Flow }
 import ./measure { Count }
 import ./photos { Photo }
 import ./sketches { Canvas, Outline, Sketch }
@@ -32,17 +32,17 @@ pub fn Nester.new(story: [Photo], canvas: Canvas) -> Nester {
 }
 
 // Stands for all the rows, or all the columns, of one of `firsts` and one of `seconds`.
-data Cut { direction: Direction, firsts: Frozen<Blocks>, seconds: Frozen<Blocks> }
+data Cut { flow: Flow, firsts: Frozen<Blocks>, seconds: Frozen<Blocks> }
 
 fn each_join(cuts: [Cut], canvas: Canvas, visit: fn(Sketch)) {
   for cut in cuts {
     for first in cut.firsts.value {
       // A row that starts with a row is the same as one that's cut earlier.
-      if first.outline.direction == cut.direction { continue }
+      if first.outline.flow == cut.flow { continue }
       for second in cut.seconds.value {
-        outline = canvas.join(cut.direction, first.outline, second.outline)
+        outline = canvas.join(cut.flow, first.outline, second.outline)
         if outline.fits() {
-          visit(Sketch { outline, parts: :pair(cut.direction, first, second) })
+          visit(Sketch { outline, parts: :pair(cut.flow, first, second) })
         }
       }
     }
@@ -50,12 +50,12 @@ fn each_join(cuts: [Cut], canvas: Canvas, visit: fn(Sketch)) {
 }
 
 // Blocks of one kind can stand in for each other as parts of a page.
-data Kind { direction: Direction?, steps: Int, favorite_is_smallest: Bool }
+data Kind { flow: Flow?, steps: Int, favorite_is_smallest: Bool }
 
 fn Kind.of(outline: Outline, canvas: Canvas) -> Kind {
   steps = ((outline.slope * canvas.height / canvas.width).ln() / shape_step).round()
   Kind {
-    direction: outline.direction,
+    flow: outline.flow,
     steps: steps.to_int_clamped(-max_steps, max_steps),
     favorite_is_smallest: outline.smallest.is_favorite(),
   }
@@ -72,7 +72,7 @@ fn best_of_each_kind(cuts: [Cut], canvas: Canvas) -> Frozen<Blocks> {
 
     kind = Kind.of(outline, canvas)
     if not kind.favorite_is_smallest {
-      edit safest = if outline.direction == :row { safest_row } else { safest_column }
+      edit safest = if outline.flow == :row { safest_row } else { safest_column }
       safest.offer(-outline.smallest.other, sketch)
     }
 
@@ -105,15 +105,15 @@ fn Nester.blocks(edit self, run: Run) -> Frozen<Blocks> {
 fn Nester.cuts(edit self, run: Run) -> List<Cut> {
   count = run.end - run.start
   var cuts = List<Cut>()
-  for direction in Direction.all {
+  for flow in Flow.all {
     if count <= cut_anywhere_up_to {
       for at in run.start + 1..run.end {
         firsts = @blocks(Run { ..run, end: at })
-        cuts.push(Cut { direction, firsts, seconds: @blocks(Run { ..run, start: at }) })
+        cuts.push(Cut { flow, firsts, seconds: @blocks(Run { ..run, start: at }) })
       }
     } else {
-      for strips in 2..=count.isqrt() + 1 { cuts.push(@cut_into_strips(run, direction, strips)) }
-      cuts.push(@cut_into_strips(run, direction, count))
+      for strips in 2..=count.isqrt() + 1 { cuts.push(@cut_into_strips(run, flow, strips)) }
+      cuts.push(@cut_into_strips(run, flow, count))
     }
   }
 
@@ -121,14 +121,14 @@ fn Nester.cuts(edit self, run: Run) -> List<Cut> {
 }
 
 // Joins the strips from the last one back, and returns the cut after the first.
-fn Nester.cut_into_strips(edit self, run: Run, direction: Direction, strips: Int) -> Cut {
+fn Nester.cut_into_strips(edit self, run: Run, flow: Flow, strips: Int) -> Cut {
   var seconds = @blocks(run.strip(strips - 1, strips))
   for index in reverse 1..strips - 1 {
-    cut = Cut { direction, firsts: @blocks(run.strip(index, strips)), seconds }
+    cut = Cut { flow, firsts: @blocks(run.strip(index, strips)), seconds }
     seconds = best_of_each_kind([cut], @canvas)
   }
 
-  Cut { direction, firsts: @blocks(run.strip(0, strips)), seconds }
+  Cut { flow, firsts: @blocks(run.strip(0, strips)), seconds }
 }
 
 fn Run.strip(self, index: Int, strips: Int) -> Run {

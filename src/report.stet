@@ -3,7 +3,7 @@ import big { Integer }
 import unicode
 import ./album { Album }
 import ./drawing
-import ./geometry { Direction, Extent }
+import ./geometry { Extent }
 import ./layouts { Layout }
 import ./measure { Number, Positive, Sides }
 import ./solver { Page, Picture }
@@ -88,19 +88,21 @@ spec fn is_rounded(steps: Int, edge: Int, scale: Int, places: Size, has_room: Bo
     or (not has_room and excess(steps, edge, scale, places) < 0)
 }
 
+type Axis = across | down
+
 // Says that, across the page or down it, a printed start and length keep a picture on its page and
 // within its limit, and that nothing else keeps its two edges from their nearest steps.
 spec fn rounds_span(
   span: (Integer, Integer),
-  direction: Direction,
+  axis: Axis,
   picture: Picture,
   paper: Sides,
   places: Size,
 ) -> Bool {
   (rect, limit) = (picture.rect, picture.photo.limit)
-  (from, to, side) = match direction {
-    :row => (rect.left(), rect.right(), paper.width)
-    :column => (rect.top(), rect.bottom(), paper.height)
+  (from, to, side) = match axis {
+    :across => (rect.left(), rect.right(), paper.width)
+    :down => (rect.top(), rect.bottom(), paper.height)
   }
 
   (start, length) = (span.0.value(), span.1.value())
@@ -127,19 +129,14 @@ pub proof fn nearest_keeps_distance(a: Edge, b: Edge, apart: Int, places: Size) 
 
 // Returns x and the width, or y and the height, in steps. It's the two edges that are rounded,
 // since a rounded start and a rounded length needn't add up to the same edge as a neighbor's.
-fn rounded_span(
-  direction: Direction,
-  picture: Picture,
-  paper: Sides,
-  places: Size,
-) -> (Integer, Integer) {
+fn rounded_span(axis: Axis, picture: Picture, paper: Sides, places: Size) -> (Integer, Integer) {
   require not picture.rect.x.negative, not picture.rect.y.negative
-  claim rounds_span(result, direction, picture, paper, places)
+  claim rounds_span(result, axis, picture, paper, places)
 
   (rect, size) = (picture.rect, picture.rect.size)
-  (from, length, side) = match direction {
-    :row => (rect.x, size.width, paper.width)
-    :column => (rect.y, size.height, paper.height)
+  (from, length, side) = match axis {
+    :across => (rect.x, size.width, paper.width)
+    :down => (rect.y, size.height, paper.height)
   }
 
   last = steps_within(side, places)
@@ -154,8 +151,8 @@ fn rounded_span(
 
 fn rect_texts(picture: Picture, paper: Sides, decimals: Decimals?) -> List<Text> {
   if decimals is some(places) {
-    (x, width) = rounded_span(:row, picture, paper, places)
-    (y, height) = rounded_span(:column, picture, paper, places)
+    (x, width) = rounded_span(:across, picture, paper, places)
+    (y, height) = rounded_span(:down, picture, paper, places)
     return [x, y, width, height].map(steps => steps_text(steps, places))
   }
 

@@ -3,7 +3,7 @@ import parallel
 import ./album { Album }
 import ./breaks { Breaks }
 import ./drafts { Contenders, Draft }
-import ./geometry { Direction }
+import ./geometry { Flow }
 import ./grids { GridFinder }
 import ./layouts { Layout, PagePlan, Plan }
 import ./nesting { Nester, Run }
@@ -67,17 +67,17 @@ pub fn best_layouts(story: [Photo], breaks: Breaks, book: Album, wanted: Count) 
   claim every layout in result { layout.has_full_pages(book) }
   claim every layout in result { layout.follows(breaks.directives) }
   claim layouts.is_ranked(result) and result.size <= wanted
-  claim every direction: Direction {
+  claim every flow: Flow {
     if breaks.directives.is_empty()
-        and book.fits_strip(direction, story.size.ceil_div(book.page_count)) {
+        and book.fits_strip(flow, story.size.ceil_div(book.page_count)) {
       not result.is_empty()
     }
   }
 
-  claim every direction: Direction {
+  claim every flow: Flow {
     every most: Size {
       if not breaks.directives.is_empty()
-          and book.fits_strip(direction, most)
+          and book.fits_strip(flow, most)
           and breaks.can_be_obeyed(book.page_count, most) {
         not result.is_empty()
       }

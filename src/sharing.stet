@@ -4,7 +4,7 @@
 import ./album { Album }
 import ./breaks { Breaks }
 import ./directions
-import ./geometry { Direction }
+import ./geometry { Flow }
 import ./measure { Count }
 import ./nesting { Run }
 import ./photos { Photo }
@@ -23,17 +23,17 @@ pub spec fn fits_in_strips(starts: [Size], book: Album) -> Bool {
 
 pub fn propose(story: [Photo], breaks: Breaks, book: Album) -> Proposal {
   require book.page_count <= story.size, book.has_room(), breaks.photo_count() == story.size
-  claim every direction: Direction {
+  claim every flow: Flow {
     if breaks.directives.is_empty()
-        and book.fits_strip(direction, story.size.ceil_div(book.page_count)) {
+        and book.fits_strip(flow, story.size.ceil_div(book.page_count)) {
       fits_in_strips(result.fallback, book)
     }
   }
 
-  claim every direction: Direction {
+  claim every flow: Flow {
     every most: Size {
       if not breaks.directives.is_empty()
-          and book.fits_strip(direction, most)
+          and book.fits_strip(flow, most)
           and breaks.can_be_obeyed(book.page_count, most) {
         fits_in_strips(result.fallback, book)
       }
@@ -86,9 +86,9 @@ fn runs_near_even(page_count: Count, photo_count: Size) -> List<List<Run>> {
 // Prefers a sharing whose pages could each be one row or column, since that's sure to fit.
 fn guide_for(story: [Photo], breaks: Breaks, book: Album) -> List<Size> {
   require book.has_room(), breaks.photo_count() == story.size
-  claim every direction: Direction {
+  claim every flow: Flow {
     every most: Size {
-      if book.fits_strip(direction, most) and breaks.can_be_obeyed(book.page_count, most) {
+      if book.fits_strip(flow, most) and breaks.can_be_obeyed(book.page_count, most) {
         fits_in_strips(result, book)
       }
     }

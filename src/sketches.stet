@@ -1,7 +1,7 @@
 // Quick, approximate blocks for the search to compare. They follow the solver's equations in
 // floating point, and only decide what's worth solving exactly.
 import ./album { Album }
-import ./geometry { Direction }
+import ./geometry { Flow }
 import ./photos { Photo }
 import ./safety { Safety, of_picture }
 import ./solver { Nest }
@@ -46,7 +46,7 @@ pub fn quality(score: F64, page_count: Int) -> F64 { (score / F64(page_count)).e
 
 // What the search needs to know of a block, whose width is `slope * height + offset`.
 pub data Outline {
-  direction: Direction?,  // A single photo has none.
+  flow: Flow?,  // A single photo has none.
   count: Size,
   weight: F64,
   slope: F64,
@@ -64,14 +64,13 @@ fn Outline.height_at(self, width: F64) -> F64 { (width - @offset) / @slope }
 pub fn Outline.max_area(self) -> F64 { @max_height * @width_at(@max_height) }
 pub fn Outline.fits(self) -> Bool { @min_height * tolerance < @max_height }
 
-pub type Parts = photo | pair(Direction, Frozen<Sketch>, Frozen<Sketch>)
+pub type Parts = photo | pair(Flow, Frozen<Sketch>, Frozen<Sketch>)
 pub data Sketch { outline: Outline, parts: Parts }
 
 pub fn Sketch.nest(self) -> Nest {
   match @parts {
     :photo => :photo
-    :pair(direction, first, second) =>
-      :pair(direction, first.outline.count, first.nest(), second.nest())
+    :pair(flow, first, second) => :pair(flow, first.outline.count, first.nest(), second.nest())
   }
 }
 
@@ -97,7 +96,7 @@ pub fn Canvas.outline_of(self, photo: Photo) -> Outline {
   limit = photo.limit.map(length => F64(length.units)) else F64.infinity()
   weight = weight_of(photo)
   Outline {
-    direction: none,
+    flow: none,
     count: 1,
     weight,
     slope,
@@ -109,20 +108,20 @@ pub fn Canvas.outline_of(self, photo: Photo) -> Outline {
   }
 }
 
-pub fn Canvas.join(self, direction: Direction, a: Outline, b: Outline) -> Outline {
+pub fn Canvas.join(self, flow: Flow, a: Outline, b: Outline) -> Outline {
   // The wider shape takes more of a row, and less of a column.
   slopes = a.slope + b.slope
-  (a_share, b_share) = match direction {
+  (a_share, b_share) = match flow {
     :row => (a.slope / slopes, b.slope / slopes)
     :column => (b.slope / slopes, a.slope / slopes)
   }
 
-  (slope, offset) = match direction {
+  (slope, offset) = match flow {
     :row => (slopes, a.offset + b.offset + @gap)
     :column => (a.slope * a_share, (a.offset - @gap * a.slope) * a_share + b.offset * b_share)
   }
 
-  (min_height, max_height) = match direction {
+  (min_height, max_height) = match flow {
     :row => (max(a.min_height, b.min_height), min(a.max_height, b.max_height))
     :column => (
       @stack_height(a, b, max(a.width_at(a.min_height), b.width_at(b.min_height))),
@@ -131,7 +130,7 @@ pub fn Canvas.join(self, direction: Direction, a: Outline, b: Outline) -> Outlin
   }
 
   Outline {
-    direction,
+    flow,
     count: a.count + b.count,
     weight: a.weight + b.weight,
     slope,

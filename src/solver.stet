@@ -1,25 +1,25 @@
 // Works out the exact rectangles of one page, once it's known how its photos are nested.
-import ./geometry { Direction, Extent, Rect, Shape }
+import ./geometry { Flow, Extent, Rect, Shape }
 import ./measure { Count, Sides, Spacing }
 import ./photos { Photo }
 
 part proofs/solver
 
 // How a run of photos is nested. A row of three is a photo beside a row of two.
-pub type Nest = photo | pair(direction: Direction, first_count: Size, first: Nest, second: Nest)
+pub type Nest = photo | pair(flow: Flow, first_count: Size, first: Nest, second: Nest)
 
 // A strip is a single row, or a single column.
-pub spec fn Nest.is_strip(self, direction: Direction) -> Bool {
+pub spec fn Nest.is_strip(self, flow: Flow) -> Bool {
   :pair(own, _, first, second) = self else return true
-  own == direction and first.is_strip(direction) and second.is_strip(direction)
+  own == flow and first.is_strip(flow) and second.is_strip(flow)
 }
 
-pub fn Nest.strip(direction: Direction, count: Count) -> Nest {
-  claim result.is_strip(direction)
+pub fn Nest.strip(flow: Flow, count: Count) -> Nest {
+  claim result.is_strip(flow)
 
   if count == 1 { return :photo }
   half = count / 2
-  :pair(direction, half, Nest.strip(direction, half), Nest.strip(direction, count - half))
+  :pair(flow, half, Nest.strip(flow, half), Nest.strip(flow, count - half))
 }
 
 pub spec fn is_within_limit(photo: Photo, size: Extent) -> Bool {
@@ -76,7 +76,7 @@ pub spec fn cannot_grow(pictures: [Picture], size: Extent, room: Extent) -> Bool
   size.spans(room) or any picture in pictures { reaches_limit(picture.photo, picture.rect.size) }
 }
 
-type Parts = photo(Photo) | pair(Direction, Block, Block)
+type Parts = photo(Photo) | pair(Flow, Block, Block)
 
 // A nest with its equation solved. At any size up to `largest`, its photos are within their limits.
 // At that size one of them reaches its limit, or spans the room.
@@ -86,23 +86,23 @@ type Block { parts: Parts, gap: Spacing, room: ProofOnly<Extent>, shape: Shape, 
     @shape.is_of(photo.proportions) and is_within_limit(photo, @largest)
   }
   claim if @parts is :photo(photo) { reaches_limit(photo, @largest) or @largest.spans(@room) }
-  claim if @parts is :pair(direction, first, second) {
+  claim if @parts is :pair(flow, first, second) {
     first.gap == @gap
       and second.gap == @gap
-      and @shape.joins(first.shape, second.shape, direction, @gap)
-      and is_no_thicker(@largest, first.largest, direction)
-      and is_no_thicker(@largest, second.largest, direction)
+      and @shape.joins(first.shape, second.shape, flow, @gap)
+      and is_no_thicker(@largest, first.largest, flow)
+      and is_no_thicker(@largest, second.largest, flow)
   }
-  claim if @parts is :pair(direction, first, second) {
+  claim if @parts is :pair(flow, first, second) {
     first.room == @room
       and second.room == @room
-      and (is_no_thicker(first.largest, @largest, direction)
-        or is_no_thicker(second.largest, @largest, direction))
+      and (is_no_thicker(first.largest, @largest, flow)
+        or is_no_thicker(second.largest, @largest, flow))
   }
 
 // Compares the side that the parts of a row or a column have in common.
-spec fn is_no_thicker(a: Extent, b: Extent, direction: Direction) -> Bool {
-  match direction {
+spec fn is_no_thicker(a: Extent, b: Extent, flow: Flow) -> Bool {
+  match flow {
     :row => a.is_no_taller(b)
     :column => a.is_no_wider(b)
   }
@@ -115,20 +115,20 @@ spec fn Block.photos(self) -> [Photo] {
   }
 }
 
-spec fn Block.is_strip(self, direction: Direction) -> Bool {
+spec fn Block.is_strip(self, flow: Flow) -> Bool {
   :pair(own, first, second) = @parts else return true
-  own == direction and first.is_strip(direction) and second.is_strip(direction)
+  own == flow and first.is_strip(flow) and second.is_strip(flow)
 }
 
 // Says that the pictures fill `whole` in this block's own rows and columns.
 spec fn Block.is_placed(self, pictures: [Picture], whole: Rect) -> Bool {
   @shape.allows(whole.size) and match @parts {
     :photo(photo) => pictures.size == 1 and pictures[0].photo == photo and pictures[0].rect == whole
-    :pair(direction, first, second) => {
+    :pair(flow, first, second) => {
       count = first.photos().size
       count <= pictures.size and any a: Rect {
         any b: Rect {
-          whole.is_cut_into(a, b, direction, @gap)
+          whole.is_cut_into(a, b, flow, @gap)
             and first.is_placed(pictures[..count], a)
             and second.is_placed(pictures[count..], b)
         }
@@ -157,14 +157,14 @@ fn Block.of_photo(photo: Photo, room: Extent, gap: Spacing) -> Block {
   Block { parts: :photo(photo), gap, room: proof_only(room), shape, largest }
 }
 
-fn Block.of_pair(direction: Direction, take first: Block, take second: Block) -> Block {
+fn Block.of_pair(flow: Flow, take first: Block, take second: Block) -> Block {
   proved require first.gap == second.gap and first.room == second.room
   claim result.photos() == (old first).photos() + (old second).photos()
   claim result.gap == old first.gap and result.room == old first.room
-  claim result.parts == :pair(direction, old first, old second)
+  claim result.parts == :pair(flow, old first, old second)
 
-  shape = direction.join(first.shape, second.shape, first.gap)
-  (by_first, by_second) = match direction {
+  shape = flow.join(first.shape, second.shape, first.gap)
+  (by_first, by_second) = match flow {
     :row => (shape.as_tall_as(first.largest), shape.as_tall_as(second.largest))
     :column => (shape.as_wide_as(first.largest), shape.as_wide_as(second.largest))
   }
@@ -172,20 +172,20 @@ fn Block.of_pair(direction: Direction, take first: Block, take second: Block) ->
   largest = shape.smaller(by_first, by_second)
   proof geometry.fitting_chains(largest, by_first, first.largest)
   proof geometry.fitting_chains(largest, by_second, second.largest)
-  Block { gap: first.gap, room: first.room, parts: :pair(direction, first, second), shape, largest }
+  Block { gap: first.gap, room: first.room, parts: :pair(flow, first, second), shape, largest }
 }
 
 fn Block.new(nest: Nest, run: [Photo], room: Extent, gap: Spacing) -> Block {
   claim result.photos() == run and result.gap == gap and result.room == room
-  claim every direction: Direction { result.is_strip(direction) == nest.is_strip(direction) }
+  claim every flow: Flow { result.is_strip(flow) == nest.is_strip(flow) }
 
   match nest {
     :photo => {
       [photo] = run else panic("a nest has a place for each photo")
       Block.of_photo(photo, room, gap)
     }
-    :pair(direction, count, first, second) => Block.of_pair(
-      direction,
+    :pair(flow, count, first, second) => Block.of_pair(
+      flow,
       Block(first, run[..count], room, gap),
       Block(second, run[count..], room, gap),
     )
@@ -209,8 +209,8 @@ fn Block.place(self, rect: Rect) -> List<Picture>? {
   }
 
   claim if @has_room_in(rect.size) { result is not none }
-  claim every direction: Direction {
-    if @is_strip(direction) and rect.size.has_thickness(direction) { result is not none }
+  claim every flow: Flow {
+    if @is_strip(flow) and rect.size.has_thickness(flow) { result is not none }
   }
 
   proof geometry.sides_grow_together(@shape, rect.size, @largest)
@@ -224,20 +224,20 @@ fn Block.place(self, rect: Rect) -> List<Picture>? {
       proof larger_reaches_limit(photo, rect.size, @largest)
       [Picture { photo, rect }]
     }
-    :pair(direction, first, second) => {
-      (a, b) = rect.cut(direction, first.shape, @gap)
-      proof geometry.rest_fits(rect, a, b, @shape, first.shape, second.shape, direction, @gap)
-      proof thickness_chains(a.size, rect.size, @largest, first.largest, direction)
-      proof thickness_chains(b.size, rect.size, @largest, second.largest, direction)
+    :pair(flow, first, second) => {
+      (a, b) = rect.cut(flow, first.shape, @gap)
+      proof geometry.rest_fits(rect, a, b, @shape, first.shape, second.shape, flow, @gap)
+      proof thickness_chains(a.size, rect.size, @largest, first.largest, flow)
+      proof thickness_chains(b.size, rect.size, @largest, second.largest, flow)
       proof parts_have_room(self, rect, a, b)
       in_a = try first.place(a)
       in_b = try second.place(b)
-      proof geometry.parts_stay_inside(rect, a, b, direction, @gap)
+      proof geometry.parts_stay_inside(rect, a, b, flow, @gap)
       proof pictures_combine(rect, a, b, in_a, in_b, @gap)
-      proof tilings_combine(rect, a, b, direction, in_a, in_b, @gap)
+      proof tilings_combine(rect, a, b, flow, in_a, in_b, @gap)
       proof placings_combine(self, rect, a, b, in_a, in_b)
-      proof part_is_at_its_largest(first, a, rect, @largest, direction)
-      proof part_is_at_its_largest(second, b, rect, @largest, direction)
+      proof part_is_at_its_largest(first, a, rect, @largest, flow)
+      proof part_is_at_its_largest(second, b, rect, @largest, flow)
       proof part_stops_whole(in_a, a, rect, @room)
       proof part_stops_whole(in_b, b, rect, @room)
       in_a + in_b
@@ -287,10 +287,8 @@ pub fn solve(nest: Nest, run: [Photo], frame: Rect, gap: Spacing) -> Page? {
   claim if result is some(page) { are_tiled(page.pictures, page.bounds, gap) }
   claim if result is some(page) { page.makes_most_of(frame) }
   claim if result is some(page) { frame.holds(page.bounds) and page.gap() == gap }
-  claim every direction: Direction {
-    if nest.is_strip(direction) and frame.size.fits_strip(direction, run.size, gap) {
-      result is not none
-    }
+  claim every flow: Flow {
+    if nest.is_strip(flow) and frame.size.fits_strip(flow, run.size, gap) { result is not none }
   }
 
   block = Block(nest, run, frame.size, gap)
@@ -301,15 +299,13 @@ pub fn solve(nest: Nest, run: [Photo], frame: Rect, gap: Spacing) -> Page? {
   proof geometry.fitting_chains(size, filling, frame.size)
   proof geometry.fitting_chains(bounds.size, size, block.largest)
   proof geometry.fitting_chains(frame.size, size, bounds.size)
-  prove every direction: Direction {
-    if block.is_strip(direction) and frame.size.fits_strip(direction, run.size, gap) {
-      bounds.size.has_thickness(direction)
+  prove every flow: Flow {
+    if block.is_strip(flow) and frame.size.fits_strip(flow, run.size, gap) {
+      bounds.size.has_thickness(flow)
     }
   } by {
-    strip_adds_up(block, direction)
-    geometry.spanning_strip_has_thickness(
-      block.shape, filling, frame.size, direction, run.size, gap,
-    )
+    strip_adds_up(block, flow)
+    geometry.spanning_strip_has_thickness(block.shape, filling, frame.size, flow, run.size, gap)
   }
 
   pictures = try block.place(bounds)

@@ -9,10 +9,10 @@ pub proof fn rest_fits(
   joined: Shape,
   first: Shape,
   second: Shape,
-  direction: Direction,
+  flow: Flow,
   gap: Spacing,
 ) {
-  require whole.is_cut_into(a, b, direction, gap), joined.joins(first, second, direction, gap)
+  require whole.is_cut_into(a, b, flow, gap), joined.joins(first, second, flow, gap)
   require joined.allows(whole.size), first.allows(a.size)
   claim second.allows(b.size)
 
@@ -22,7 +22,7 @@ pub proof fn rest_fits(
   whole_error = joined.error(b.right() - a.left(), b.bottom() - a.top(), a.scale())
   a_error = first.error(a.size.width.value(), a.size.height.value(), a.scale())
   b_error = second.error(b.size.width.value(), b.size.height.value(), a.scale())
-  match direction {
+  match flow {
     :row => no_error_is_left(whole_error, a_error, b_width, b_error, a_width)
     :column => no_error_is_left(whole_error, a_error, b_height, b_error, a_height)
   }
@@ -94,8 +94,8 @@ pub proof fn holding_chains(a: Rect, b: Rect, c: Rect) {
   claim a.holds(c)
 }
 
-pub proof fn parts_stay_inside(whole: Rect, a: Rect, b: Rect, direction: Direction, gap: Spacing) {
-  require whole.is_cut_into(a, b, direction, gap), a.size.is_positive(), b.size.is_positive()
+pub proof fn parts_stay_inside(whole: Rect, a: Rect, b: Rect, flow: Flow, gap: Spacing) {
+  require whole.is_cut_into(a, b, flow, gap), a.size.is_positive(), b.size.is_positive()
   claim whole.size.is_positive() and whole.holds(a) and whole.holds(b) and a.comes_before(b, gap)
 }
 
@@ -138,12 +138,12 @@ pub proof fn strips_join(
   b: Shape,
   a_gaps: Int,
   b_gaps: Int,
-  direction: Direction,
+  flow: Flow,
   gap: Spacing,
 ) {
-  require joined.joins(a, b, direction, gap)
-  require a.is_strip(direction, a_gaps), b.is_strip(direction, b_gaps)
-  claim joined.is_strip(direction, a_gaps + b_gaps + gap.units)
+  require joined.joins(a, b, flow, gap)
+  require a.is_strip(flow, a_gaps), b.is_strip(flow, b_gaps)
+  claim joined.is_strip(flow, a_gaps + b_gaps + gap.units)
 }
 
 // A strip that spans the room is longer than its gaps, and the rest of its length is photos.
@@ -151,19 +151,19 @@ pub proof fn spanning_strip_has_thickness(
   shape: Shape,
   size: Extent,
   room: Extent,
-  direction: Direction,
+  flow: Flow,
   count: Int,
   gap: Spacing,
 ) {
-  require shape.is_strip(direction, (count - 1) * gap.units), shape.allows(size)
-  require room.fits_strip(direction, count, gap), size.spans(room)
-  claim size.has_thickness(direction)
+  require shape.is_strip(flow, (count - 1) * gap.units), shape.allows(size)
+  require room.fits_strip(flow, count, gap), size.spans(room)
+  claim size.has_thickness(flow)
 
   (width, height, scale) = (size.width.value(), size.height.value(), size.scale.value())
   (per_width, per_height) = (shape.per_width.value(), shape.per_height.value())
   gaps = (count - 1) * gap.units
-  thickness_carries_over(room, size, direction)
-  match direction {
+  thickness_carries_over(room, size, flow)
+  match flow {
     :row => {
       exceeds_too(gaps, room.width.value(), room.scale.value(), width, scale)
       signs_agree(per_width, gaps * scale - width, per_height, -height)
@@ -180,10 +180,10 @@ proof fn exceeds_too(bound: Int, a: Int, a_scale: Int, b: Int, b_scale: Int) {
   claim if at_most(a, a_scale, b, b_scale) { bound * b_scale < b }
 }
 
-proof fn thickness_carries_over(a: Extent, b: Extent, direction: Direction) {
-  claim if a.has_thickness(direction)
-      and (if direction is :row { a.is_no_taller(b) } else { a.is_no_wider(b) }) {
-    b.has_thickness(direction)
+proof fn thickness_carries_over(a: Extent, b: Extent, flow: Flow) {
+  claim if a.has_thickness(flow)
+      and (if flow is :row { a.is_no_taller(b) } else { a.is_no_wider(b) }) {
+    b.has_thickness(flow)
   }
 }
 

@@ -5,9 +5,9 @@ proof fn smaller_is_within_limit(photo: Photo, size: Extent, largest: Extent) {
   claim is_within_limit(photo, size)
 }
 
-proof fn thickness_chains(a: Extent, b: Extent, c: Extent, d: Extent, direction: Direction) {
-  require is_no_thicker(a, b, direction), b.fits_in(c), is_no_thicker(c, d, direction)
-  claim is_no_thicker(a, d, direction)
+proof fn thickness_chains(a: Extent, b: Extent, c: Extent, d: Extent, flow: Flow) {
+  require is_no_thicker(a, b, flow), b.fits_in(c), is_no_thicker(c, d, flow)
+  claim is_no_thicker(a, d, flow)
 }
 
 proof fn pictures_stay_inside(outer: Rect, inner: Rect, pictures: [Picture]) {
@@ -42,12 +42,12 @@ proof fn tilings_combine(
   whole: Rect,
   a: Rect,
   b: Rect,
-  direction: Direction,
+  flow: Flow,
   in_a: [Picture],
   in_b: [Picture],
   gap: Spacing,
 ) {
-  require whole.is_cut_into(a, b, direction, gap), are_tiled(in_a, a, gap), are_tiled(in_b, b, gap)
+  require whole.is_cut_into(a, b, flow, gap), are_tiled(in_a, a, gap), are_tiled(in_b, b, gap)
   claim are_tiled(in_a + in_b, whole, gap)
 
   prove (in_a + in_b)[..in_a.size] == in_a and (in_a + in_b)[in_a.size..] == in_b
@@ -83,10 +83,10 @@ proof fn part_is_at_its_largest(
   place: Rect,
   whole: Rect,
   largest: Extent,
-  direction: Direction,
+  flow: Flow,
 ) {
-  require block.shape.allows(place.size), is_no_thicker(whole.size, place.size, direction)
-  claim if largest.fits_in(whole.size) and is_no_thicker(block.largest, largest, direction) {
+  require block.shape.allows(place.size), is_no_thicker(whole.size, place.size, flow)
+  claim if largest.fits_in(whole.size) and is_no_thicker(block.largest, largest, flow) {
     block.largest.fits_in(place.size)
   }
 
@@ -100,17 +100,17 @@ proof fn part_stops_whole(pictures: [Picture], place: Rect, whole: Rect, room: E
 }
 
 // A strip has a gap between each two photos, and no limit can squeeze it to nothing.
-proof fn strip_adds_up(block: Block, direction: Direction) {
-  require block.is_strip(direction), block.room.is_positive()
-  claim block.shape.is_strip(direction, (block.photos().size - 1) * block.gap.units)
-  claim block.largest.has_thickness(direction)
+proof fn strip_adds_up(block: Block, flow: Flow) {
+  require block.is_strip(flow), block.room.is_positive()
+  claim block.shape.is_strip(flow, (block.photos().size - 1) * block.gap.units)
+  claim block.largest.has_thickness(flow)
 
   if block.parts is :pair(_, a, b) {
-    strip_adds_up(a, direction)
-    strip_adds_up(b, direction)
+    strip_adds_up(a, flow)
+    strip_adds_up(b, flow)
     gap = block.gap
     (a_gaps, b_gaps) = ((a.photos().size - 1) * gap.units, (b.photos().size - 1) * gap.units)
-    geometry.strips_join(block.shape, a.shape, b.shape, a_gaps, b_gaps, direction, gap)
+    geometry.strips_join(block.shape, a.shape, b.shape, a_gaps, b_gaps, flow, gap)
   }
 }
 
@@ -123,8 +123,8 @@ proof fn placings_combine(
   in_b: [Picture],
 ) {
   require block.shape.allows(whole.size)
-  require block.parts is :pair(direction, first, second)
-    and whole.is_cut_into(a, b, direction, block.gap)
+  require block.parts is :pair(flow, first, second)
+    and whole.is_cut_into(a, b, flow, block.gap)
     and in_a.size == first.photos().size
     and first.is_placed(in_a, a)
     and second.is_placed(in_b, b)
@@ -141,25 +141,25 @@ proof fn parts_thin_with_whole(
   large: Rect,
   c: Rect,
   d: Rect,
-  direction: Direction,
+  flow: Flow,
   gap: Spacing,
 ) {
-  require small.is_cut_into(a, b, direction, gap), large.is_cut_into(c, d, direction, gap)
+  require small.is_cut_into(a, b, flow, gap), large.is_cut_into(c, d, flow, gap)
   require small.size.fits_in(large.size)
-  claim is_no_thicker(a.size, c.size, direction) and is_no_thicker(b.size, d.size, direction)
+  claim is_no_thicker(a.size, c.size, flow) and is_no_thicker(b.size, d.size, flow)
 
-  thickness_chains(a.size, small.size, large.size, c.size, direction)
+  thickness_chains(a.size, small.size, large.size, c.size, flow)
 
   // The same holds of the second part.
-  thickness_chains(b.size, small.size, large.size, d.size, direction)
+  thickness_chains(b.size, small.size, large.size, d.size, flow)
 }
 
 // Says that `a` and `b` are the rectangles that `is_placed` promises for a pair's parts.
 spec fn Block.is_cut(self, pictures: [Picture], whole: Rect, a: Rect, b: Rect) -> Bool {
-  :pair(direction, first, second) = @parts else return false
+  :pair(flow, first, second) = @parts else return false
   count = first.photos().size
   count <= pictures.size
-    and whole.is_cut_into(a, b, direction, @gap)
+    and whole.is_cut_into(a, b, flow, @gap)
     and first.is_placed(pictures[..count], a)
     and second.is_placed(pictures[count..], b)
 }
@@ -176,7 +176,7 @@ proof fn pictures_shrink_with_block(
   claim are_no_larger(pictures, before)
 
   geometry.sides_grow_together(block.shape, small.size, large.size)
-  if block.parts is :pair(direction, first, second) {
+  if block.parts is :pair(flow, first, second) {
     count = first.photos().size
     prove every a: Rect {
       every b: Rect {
@@ -189,7 +189,7 @@ proof fn pictures_shrink_with_block(
         }
       }
     } by {
-      parts_thin_with_whole(small, a, b, large, c, d, direction, block.gap)
+      parts_thin_with_whole(small, a, b, large, c, d, flow, block.gap)
       pictures_shrink_with_block(first, pictures[..count], a, before[..count], c)
       pictures_shrink_with_block(second, pictures[count..], b, before[count..], d)
     }
@@ -205,15 +205,15 @@ proof fn placing_shows_room(block: Block, pictures: [Picture], whole: Rect, size
 }
 
 proof fn parts_have_room(block: Block, large: Rect, c: Rect, d: Rect) {
-  require block.parts is :pair(direction, first, second)
-    and large.is_cut_into(c, d, direction, block.gap)
+  require block.parts is :pair(flow, first, second)
+    and large.is_cut_into(c, d, flow, block.gap)
     and first.shape.allows(c.size)
     and second.shape.allows(d.size)
   claim if block.has_room_in(large.size) and block.parts is :pair(_, first, second) {
     first.has_room_in(c.size) and second.has_room_in(d.size)
   }
 
-  if block.parts is :pair(direction, first, second) {
+  if block.parts is :pair(flow, first, second) {
     count = first.photos().size
     prove every pictures: [Picture] {
       every small: Rect {
@@ -226,7 +226,7 @@ proof fn parts_have_room(block: Block, large: Rect, c: Rect, d: Rect) {
         }
       }
     } by {
-      parts_thin_with_whole(small, a, b, large, c, d, direction, block.gap)
+      parts_thin_with_whole(small, a, b, large, c, d, flow, block.gap)
       placing_shows_room(first, pictures[..count], a, c.size)
 
       // The same holds of the second part.
