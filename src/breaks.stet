@@ -1,5 +1,5 @@
 // Where the directions let pages break, and how many pages they let the album have.
-import ./directions { Directive, are_obeyed }
+import ./directions { Direction, are_obeyed }
 import ./measure { Count }
 
 part proofs/breaks
@@ -9,12 +9,12 @@ pub type Break = forbidden | optional | page | spread
 
 pub fn Break.is_demanded(self) -> Bool { self is :page | :spread }
 
-fn break_at(place: Size, directives: [Directive]) -> Break {
-  if directives.any(directive => directive.demands_spread(place)) {
+fn break_at(place: Size, directions: [Direction]) -> Break {
+  if directions.any(direction => direction.demands_spread(place)) {
     :spread
-  } else if directives.any(directive => directive.demands_break(place)) {
+  } else if directions.any(direction => direction.demands_break(place)) {
     :page
-  } else if directives.any(directive => directive.forbids_break(place)) {
+  } else if directions.any(direction => direction.forbids_break(place)) {
     :forbidden
   } else {
     :optional
@@ -52,13 +52,13 @@ pub data Clash { line_number: Int, problem: Problem }
 
 // Directions that can all be obeyed. `at` has each place in the story, from 0 to its end.
 pub type Breaks {
-  pub readonly directives: List<Directive>,
+  pub readonly directions: List<Direction>,
   pub readonly at: List<Break>,
   counts: Counts,
 }
   claim @at.size >= 2
   claim every starts: List<Size> {
-    if are_obeyed(@directives, starts, @at.size - 1) {
+    if are_obeyed(@directions, starts, @at.size - 1) {
       respects(starts, @at) and @counts.has(starts.size - 1)
     }
   }
@@ -75,23 +75,23 @@ pub spec fn respects(starts: [Size], at: [Break]) -> Bool {
     }
 }
 
-// The directives are in the order of their lines.
-pub fn Breaks.new(directives: [Directive], photo_count: Size) -> Breaks {
-  require photo_count > 0, directives.all(directive => directive.end <= photo_count)
+// The directions are in the order of their lines.
+pub fn Breaks.new(directions: [Direction], photo_count: Size) -> Breaks {
+  require photo_count > 0, directions.all(direction => direction.end <= photo_count)
   claim if succeeds {
-    result.directives == directives and result.photo_count() == photo_count
+    result.directions == directions and result.photo_count() == photo_count
   }
 
   claim if fails {
-    every starts: List<Size> { not are_obeyed(directives, starts, photo_count) }
+    every starts: List<Size> { not are_obeyed(directions, starts, photo_count) }
   }
 
-  at = List.filled_by(photo_count + 1, place => break_at(place, directives))
+  at = List.filled_by(photo_count + 1, place => break_at(place, directions))
   prove every starts: List<Size> {
-    if are_obeyed(directives, starts, photo_count) { respects(starts, at) }
+    if are_obeyed(directions, starts, photo_count) { respects(starts, at) }
   }
 
-  for group in directives {
+  for group in directions {
     for place in group.start + 1..group.end {
       if group.forbids_break(place) and at[place].is_demanded() {
         fail Clash { line_number: group.line_number, problem: :split_group }
@@ -102,11 +102,11 @@ pub fn Breaks.new(directives: [Directive], photo_count: Size) -> Breaks {
   var counts = Counts { least: 1, most: 1, alternate: false }
   for place in 1..photo_count {
     invariant every starts: List<Size> {
-      if are_obeyed(directives, starts, photo_count) { is_counted(starts, place, counts) }
+      if are_obeyed(directions, starts, photo_count) { is_counted(starts, place, counts) }
     }
 
     prove every starts: List<Size> {
-      if are_obeyed(directives, starts, photo_count) {
+      if are_obeyed(directions, starts, photo_count) {
         counts.with_photo(at[place]) is some(next) and is_counted(starts, place + 1, next)
       }
     } by {
@@ -114,13 +114,13 @@ pub fn Breaks.new(directives: [Directive], photo_count: Size) -> Breaks {
     }
 
     counts = counts.with_photo(at[place]) else {
-      spread = directives.first_where(directive => directive.demands_spread(place))
+      spread = directions.first_where(direction => direction.demands_spread(place))
         else panic("a direction put the spread there")
       fail Clash { line_number: spread.line_number, problem: :odd_pages }
     }
   }
 
-  Breaks { directives, at, counts }
+  Breaks { directions, at, counts }
 }
 
 pub fn Breaks.photo_count(self) -> Size { @at.size - 1 }
@@ -144,14 +144,14 @@ pub fn Breaks.allows(self, page_count: Int) -> Bool {
 // Says that no sharing over so many pages obeys the directions.
 pub spec fn Breaks.rules_out(self, page_count: Int) -> Bool {
   every starts: List<Size> {
-    starts.size != page_count + 1 or not are_obeyed(@directives, starts, @photo_count())
+    starts.size != page_count + 1 or not are_obeyed(@directions, starts, @photo_count())
   }
 }
 
 // Says that some sharing over so many pages obeys them, with no more than `most` photos on each.
 pub spec fn Breaks.can_be_obeyed(self, page_count: Int, most: Int) -> Bool {
   any starts: List<Size> {
-    are_obeyed(@directives, starts, @photo_count())
+    are_obeyed(@directions, starts, @photo_count())
       and directions.has_pages(starts, page_count, most)
   }
 }

@@ -1,36 +1,36 @@
-import ./helpers { Wishes, directives_of, every_sharing, obeys }
+import ./helpers { Wishes, directions_of, every_sharing, obeys }
 
 type Photos = Int where 1 <= it <= 9
 
-fn page_counts(photo_count: Size, directives: [Directive]) -> List<Size> {
-  every_sharing(photo_count).filter(sizes => obeys(sizes, directives)).map(sizes => sizes.size)
+fn page_counts(photo_count: Size, directions: [Direction]) -> List<Size> {
+  every_sharing(photo_count).filter(sizes => obeys(sizes, directions)).map(sizes => sizes.size)
 }
 
 fn nearest(counts: [Size], wanted: Int) -> Size? {
   counts.min_by(count => ((count - wanted).abs(), -count))
 }
 
-// Says whether the directive can't be obeyed without a page starting at that place.
-fn needs_break(directive: Directive, place: Size, photo_count: Size) -> Bool {
-  if directive.kind is :new_spread { return place == directive.start }
+// Says whether the direction can't be obeyed without a page starting at that place.
+fn needs_break(direction: Direction, place: Size, photo_count: Size) -> Bool {
+  if direction.kind is :new_spread { return place == direction.start }
   every_sharing(photo_count).all(sizes => {
-    not obeys(sizes, [directive])
+    not obeys(sizes, [direction])
       or List.filled_by(sizes.size + 1, page => sizes[..page].sum()).has(place)
   })
 }
 
 // The ticket's refusals 2 and 3, by brute force.
-fn plain_clash(directives: [Directive], photo_count: Size) -> Clash? {
-  for group in directives.filter(directive => directive.kind is :together | :own_page) {
+fn plain_clash(directions: [Direction], photo_count: Size) -> Clash? {
+  for group in directions.filter(direction => direction.kind is :together | :own_page) {
     for place in group.start + 1..group.end {
-      if directives.any(other => needs_break(other, place, photo_count)) {
+      if directions.any(other => needs_break(other, place, photo_count)) {
         return Clash { line_number: group.line_number, problem: :split_group }
       }
     }
   }
 
-  for spread in directives.filter(directive => directive.kind is :new_spread) {
-    earlier = directives.filter(directive => directive.end <= spread.start)
+  for spread in directions.filter(direction => direction.kind is :new_spread) {
+    earlier = directions.filter(direction => direction.end <= spread.start)
     if page_counts(spread.start, earlier).all(count => count % 2 == 1) {
       return Clash { line_number: spread.line_number, problem: :odd_pages }
     }
@@ -40,11 +40,11 @@ fn plain_clash(directives: [Directive], photo_count: Size) -> Clash? {
 }
 
 test "directions are refused just when no sharing obeys them" (photos: Photos, wishes: Wishes) {
-  directives = directives_of(wishes, photos)
-  expected = plain_clash(directives, photos)
-  expect (expected is none) == not page_counts(photos, directives).is_empty()
+  directions = directions_of(wishes, photos)
+  expected = plain_clash(directions, photos)
+  expect (expected is none) == not page_counts(photos, directions).is_empty()
 
-  _ = Breaks(directives, photos) catch clash {
+  _ = Breaks(directions, photos) catch clash {
     expect expected == clash
     return
   }
@@ -53,9 +53,9 @@ test "directions are refused just when no sharing obeys them" (photos: Photos, w
 }
 
 test "a count is allowed just when a sharing has it" (photos: Photos, wishes: Wishes) {
-  directives = directives_of(wishes, photos)
-  breaks = Breaks(directives, photos) catch _ { return }
-  counts = page_counts(photos, directives)
+  directions = directions_of(wishes, photos)
+  breaks = Breaks(directions, photos) catch _ { return }
+  counts = page_counts(photos, directions)
   for count in 0..=photos + 1 {
     expect breaks.allows(count) == counts.has(count)
     expect breaks.nearest_allowed(count) == nearest(counts, count)
@@ -65,12 +65,12 @@ test "a count is allowed just when a sharing has it" (photos: Photos, wishes: Wi
 }
 
 fn of(photo_count: Size, lines: [(directions.Kind, Size, Size)]) -> Breaks {
-  directives = List.filled_by(lines.size, index => {
+  directions = List.filled_by(lines.size, index => {
     (kind, start, count) = lines[index]
-    Directive { line_number: index + 1, kind, start, end: start + count }
+    Direction { line_number: index + 1, kind, start, end: start + count }
   })
 
-  Breaks(directives, photo_count)
+  Breaks(directions, photo_count)
 }
 
 test "a split group is reported before an odd spread on an earlier line" {

@@ -18,7 +18,7 @@ pub fn Kind.at_start_of(text: Str) -> (Kind, Text)? {
 }
 
 // It's about the photos from `start` up to, but not including, `end`.
-pub data Directive { line_number: Int, kind: Kind, start: Size, end: Size } where start < end
+pub data Direction { line_number: Int, kind: Kind, start: Size, end: Size } where start < end
 
 // Says that every photo has a page, and that no page is blank.
 pub spec fn is_sharing(starts: [Size], photo_count: Int) -> Bool {
@@ -37,7 +37,7 @@ pub spec fn has_pages(starts: [Size], page_count: Int, most: Int) -> Bool {
 }
 
 // What each direction means, for the claims to go by. Pages are counted from 0 here.
-pub spec fn Directive.is_obeyed_by(self, starts: [Size]) -> Bool {
+pub spec fn Direction.is_obeyed_by(self, starts: [Size]) -> Bool {
   any page in 0..starts.size - 1 {
     (first, next) = (starts[page], starts[page + 1])
     match @kind {
@@ -49,12 +49,12 @@ pub spec fn Directive.is_obeyed_by(self, starts: [Size]) -> Bool {
   }
 }
 
-pub spec fn are_obeyed(directives: [Directive], starts: [Size], photo_count: Int) -> Bool {
+pub spec fn are_obeyed(directions: [Direction], starts: [Size], photo_count: Int) -> Bool {
   is_sharing(starts, photo_count)
-    and every directive in directives { directive.is_obeyed_by(starts) }
+    and every direction in directions { direction.is_obeyed_by(starts) }
 }
 
-pub fn Directive.is_met_by(self, starts: [Size]) -> Bool {
+pub fn Direction.is_met_by(self, starts: [Size]) -> Bool {
   claim result == @is_obeyed_by(starts)
 
   for number in 1..starts.size {
@@ -72,7 +72,7 @@ pub fn Directive.is_met_by(self, starts: [Size]) -> Bool {
   false
 }
 
-pub fn Directive.demands_break(self, place: Size) -> Bool {
+pub fn Direction.demands_break(self, place: Size) -> Bool {
   match @kind {
     :new_page | :new_spread => place == @start
     :together => false
@@ -80,10 +80,10 @@ pub fn Directive.demands_break(self, place: Size) -> Bool {
   }
 }
 
-pub fn Directive.demands_spread(self, place: Size) -> Bool {
+pub fn Direction.demands_spread(self, place: Size) -> Bool {
   @kind is :new_spread and place == @start
 }
 
-pub fn Directive.forbids_break(self, place: Size) -> Bool {
+pub fn Direction.forbids_break(self, place: Size) -> Bool {
   @kind is :together | :own_page and @start < place < @end
 }

@@ -1,6 +1,6 @@
 import ./album { Album }
 import ./breaks { Breaks }
-import ./directions { Directive }
+import ./directions { Direction }
 import ./geometry { Flow, Rect }
 import ./layouts { Layout }
 import ./measure { Count, Number, Sides }
@@ -73,29 +73,29 @@ pub data Wish { kind: directions.Kind, start: u8, extra: Extra }
 pub type Extra = Int where 0 <= it <= 4
 pub type Wishes = List<Wish> where it.size <= 4
 
-pub fn directives_of(wishes: [Wish], photo_count: Size) -> List<Directive> {
+pub fn directions_of(wishes: [Wish], photo_count: Size) -> List<Direction> {
   in_order = wishes.sorted_by(wish => Int(wish.start) % photo_count)
   List.filled_by(wishes.size, index => {
     wish = in_order[index]
     start = Int(wish.start) % photo_count
     extra = if wish.kind is :together | :own_page { wish.extra % (photo_count - start) } else { 0 }
-    Directive { line_number: start + index + 1, kind: wish.kind, start, end: start + 1 + extra }
+    Direction { line_number: start + index + 1, kind: wish.kind, start, end: start + 1 + extra }
   })
 }
 
 // Goes by each photo's page number, so as to share nothing with the code.
-pub fn obeys(page_sizes: [Size], directives: [Directive]) -> Bool {
+pub fn obeys(page_sizes: [Size], directions: [Direction]) -> Bool {
   var page_of = List<Int>()
   for index, size in page_sizes { page_of.grow_by(size, index + 1) }
-  directives.all(directive => {
-    page = page_of[directive.start]
-    is_first = not page_of[..directive.start].has(page)
-    are_together = page_of[directive.start..directive.end].all(other => other == page)
-    match directive.kind {
+  directions.all(direction => {
+    page = page_of[direction.start]
+    is_first = not page_of[..direction.start].has(page)
+    are_together = page_of[direction.start..direction.end].all(other => other == page)
+    match direction.kind {
       :new_page => is_first
       :new_spread => is_first and page % 2 == 1
       :together => are_together
-      :own_page => are_together and page_sizes[page - 1] == directive.end - directive.start
+      :own_page => are_together and page_sizes[page - 1] == direction.end - direction.start
     }
   })
 }

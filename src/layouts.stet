@@ -1,6 +1,6 @@
 // Whole layouts with exact rectangles, and the order that they rank in.
 import ./album { Album }
-import ./directions { Directive }
+import ./directions { Direction }
 import ./geometry { Flow, Rect }
 import ./photos { Photo }
 import ./solver { Nest, Page, Picture }
@@ -156,18 +156,18 @@ pub fn Layout.starts(self) -> List<Size> {
 }
 
 // Says what `obeys` checks, of a layout that needn't have been checked itself.
-pub spec fn Layout.follows(self, directives: [Directive]) -> Bool {
+pub spec fn Layout.follows(self, directions: [Direction]) -> Bool {
   any starts: [Size] {
-    @has_starts(starts) and every directive in directives { directive.is_obeyed_by(starts) }
+    @has_starts(starts) and every direction in directions { direction.is_obeyed_by(starts) }
   }
 }
 
-pub fn Layout.obeys(self, directives: [Directive]) -> Bool {
-  claim result == every directive in directives { directive.is_obeyed_by(@starts()) }
-  claim result == @follows(directives)
+pub fn Layout.obeys(self, directions: [Direction]) -> Bool {
+  claim result == every direction in directions { direction.is_obeyed_by(@starts()) }
+  claim result == @follows(directions)
 
   starts = @starts()
-  directives.all(directive => directive.is_met_by(starts))
+  directions.all(direction => direction.is_met_by(starts))
 }
 
 // Returns none if the gaps leave no room for one of the photos.

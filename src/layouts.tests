@@ -1,4 +1,4 @@
-import ./helpers { Wishes, directives_of, every_sharing, numbers }
+import ./helpers { Wishes, directions_of, every_sharing, numbers }
 import ./measure { Sides }
 
 const spread = Album { page: Sides { width: 100, height: 100 }, page_count: 2, gap: 8 }
@@ -46,10 +46,10 @@ test "strips have the pages of their sharing" {
 
 test "a layout obeys just the directions that its pages follow" (wishes: Wishes) {
   story = photos.read_list("1:1\n".repeat(5)).story
-  directives = directives_of(wishes, story.size)
+  directions = directions_of(wishes, story.size)
   for sizes in every_sharing(story.size) {
     pages = sizes.map(count => PagePlan { count, nest: Nest.strip(:row, count) })
     layout = Plan { pages, score: 0 }.solve(story, Album { ..spread, page_count: sizes.size })
-    expect layout?.obeys(directives) == helpers.obeys(sizes, directives)
+    expect layout?.obeys(directions) == helpers.obeys(sizes, directions)
   }
 }

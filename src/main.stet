@@ -64,11 +64,11 @@ fn read_listing(file: cli.FileOrDash?) -> Listing {
 fn breaks_in(listing: Listing) -> Breaks {
   claim if fails {
     every starts: List<Size> {
-      not directions.are_obeyed(listing.directives, starts, listing.story.size)
+      not directions.are_obeyed(listing.directions, starts, listing.story.size)
     }
   }
 
-  Breaks(listing.directives, listing.story.size) catch e {
+  Breaks(listing.directions, listing.story.size) catch e {
     fail refuse_line(e.line_number, e.problem.message)
   }
 }
@@ -78,7 +78,7 @@ fn page_count_for(breaks: Breaks, asked: Count?) -> Count {
 
   count = asked else return breaks.usual_page_count()
   if breaks.allows(count) { return count }
-  if breaks.directives.is_empty() { fail Refusal { message: "there are more pages than photos" } }
+  if breaks.directions.is_empty() { fail Refusal { message: "there are more pages than photos" } }
 
   advice = "try --pages {breaks.nearest_allowed(count)}"
   fail Refusal {
@@ -119,7 +119,7 @@ fn run(options: Options) -> Text {
 
   claim before report.describe(ranked, _, _) {
     any read_listing(_) returned listing {
-      every layout in ranked { layout.follows(listing.directives) }
+      every layout in ranked { layout.follows(listing.directions) }
     }
   }
 

@@ -1,7 +1,7 @@
 // The list of photos, which has a line such as "first kiss 3:2 favorite max=250" for each, and
 // directions such as "new page" between them.
 import unicode
-import ./directions { Directive, Kind }
+import ./directions { Direction, Kind }
 import ./measure { Count, Positive, Sides, is_proportions, is_whole_number }
 import ./slips { Slip }
 
@@ -93,7 +93,7 @@ fn Line.of(text: Str) -> Line {
   if direction_in(words) is some((kind, count)) { :direction(kind, count) } else { :photo(words) }
 }
 
-pub data Listing { story: List<Photo> = [], directives: List<Directive> = [] }
+pub data Listing { story: List<Photo> = [], directions: List<Direction> = [] }
 
 fn Listing.add(edit self, line: Line, line_number: Int, photo_count: Size) {
   start = @story.size
@@ -101,7 +101,7 @@ fn Listing.add(edit self, line: Line, line_number: Int, photo_count: Size) {
     :nothing => {}
     :direction(kind, count) => {
       end = start + read_count(kind, count, photo_count - start)
-      @directives.push(Directive { line_number, kind, start, end })
+      @directions.push(Direction { line_number, kind, start, end })
     }
     :photo(words) => @story.push(read_photo(words, start + 1))
     :lost_photo(slip) => fail slip

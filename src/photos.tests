@@ -119,13 +119,13 @@ test "a direction is read in capitals or not, with or without a comment" {
   )
   comment = each("", " # 3", " # was 3:2 favorite")
   listing = read_list("3:2\n\n{line}{comment}\n3:2\n3:2")
-  expect listing.directives == [Directive { line_number: 3, kind, start: 1, end: 1 + count }]
+  expect listing.directions == [Direction { line_number: 3, kind, start: 1, end: 1 + count }]
   expect listing.story.map(photo => photo.number) == [1, 2, 3]
 }
 
 test "N counts only photos" {
-  expect read_list("together 2\nnew page\n3:2\n# 3:2\n\nown page\n3:2").directives
-      .map(directive => (directive.start, directive.end))
+  expect read_list("together 2\nnew page\n3:2\n# 3:2\n\nown page\n3:2").directions
+      .map(direction => (direction.start, direction.end))
     == [(0, 2), (0, 1), (1, 2)]
 }
 

@@ -65,10 +65,10 @@ pub fn best_layouts(story: [Photo], breaks: Breaks, book: Album, wanted: Count) 
   require breaks.photo_count() == story.size, breaks.allows(book.page_count)
   claim every layout in result { layout.lays_out(story, book) and layout.keeps_off_fold(book) }
   claim every layout in result { layout.has_full_pages(book) }
-  claim every layout in result { layout.follows(breaks.directives) }
+  claim every layout in result { layout.follows(breaks.directions) }
   claim layouts.is_ranked(result) and result.size <= wanted
   claim every flow: Flow {
-    if breaks.directives.is_empty()
+    if breaks.directions.is_empty()
         and book.fits_strip(flow, story.size.ceil_div(book.page_count)) {
       not result.is_empty()
     }
@@ -76,7 +76,7 @@ pub fn best_layouts(story: [Photo], breaks: Breaks, book: Album, wanted: Count) 
 
   claim every flow: Flow {
     every most: Size {
-      if not breaks.directives.is_empty()
+      if not breaks.directions.is_empty()
           and book.fits_strip(flow, most)
           and breaks.can_be_obeyed(book.page_count, most) {
         not result.is_empty()
@@ -97,7 +97,7 @@ pub fn best_layouts(story: [Photo], breaks: Breaks, book: Album, wanted: Count) 
   }
 
   layouts.rank(edit found)
-  if not found.all(layout => layout.obeys(breaks.directives)) {
+  if not found.all(layout => layout.obeys(breaks.directions)) {
     panic("only pages that obey the directions are proposed")
   }
 

@@ -1,6 +1,6 @@
-import ./directions { Directive }
+import ./directions { Direction }
 import ./helpers {
-  Sample, Wishes, directives_of, every_nest, every_sharing, obeys, story_of, undirected,
+  Sample, Wishes, directions_of, every_nest, every_sharing, obeys, story_of, undirected,
 }
 import ./measure { Number, Sides }
 import ./solver { Page }
@@ -66,14 +66,14 @@ fn plain_score(layout: Layout, book: Album) -> F64 {
   (sizes * fill).sqrt()
 }
 
-fn expect_best_of_all(story: [Photo], book: Album, directives: [Directive] = []) {
+fn expect_best_of_all(story: [Photo], book: Album, directions: [Direction] = []) {
   all = every_plan(story.size, book.page_count)
-    .filter(plan => obeys(plan.map(page => page.count), directives))
+    .filter(plan => obeys(plan.map(page => page.count), directions))
     .filter_map(plan => Plan { pages: plan, score: 0 }.solve(story, book))
     .map(layout => (layout.favorite_is_smallest, plain_score(layout, book)))
     .sorted_by(((is_smallest, score)) => (is_smallest, -score))
 
-  found = best_layouts(story, Breaks(directives, story.size), book, 4)
+  found = best_layouts(story, Breaks(directions, story.size), book, 4)
   expect found.size == min(all.size, 4)
   for index, layout in found {
     expect layout.favorite_is_smallest == all[index].0
@@ -181,22 +181,22 @@ test "six photos get the best of all the layouts that obey" (
   gap: Gap,
 ) {
   story = story_of(samples)
-  directives = directives_of(wishes, story.size)
-  breaks = Breaks(directives, story.size) catch _ { return }
+  directions = directions_of(wishes, story.size)
+  breaks = Breaks(directions, story.size) catch _ { return }
   book = Album { ..album_of(story, 1, gap), page_count: breaks.nearest_allowed(pages) }
-  expect_best_of_all(story, book, directives)
+  expect_best_of_all(story, book, directions)
 }
 
 fn page_sizes(layout: Layout) -> List<Size> { layout.pages.map(page => page.pictures.size) }
 
 test "longer albums obey the directions" (samples: Many, wishes: Wishes, pages: Pages) {
   story = story_of(samples)
-  directives = directives_of(wishes, story.size)
-  breaks = Breaks(directives, story.size) catch _ { return }
+  directions = directions_of(wishes, story.size)
+  breaks = Breaks(directions, story.size) catch _ { return }
   book = Album { ..album_of(story, 1, 4), page_count: breaks.nearest_allowed(2 * pages) }
   found = best_layouts(story, breaks, book, 5)
   expect not found.is_empty()
-  expect found.all(layout => layout.score > 0 and obeys(page_sizes(layout), directives))
+  expect found.all(layout => layout.score > 0 and obeys(page_sizes(layout), directions))
 }
 
 test "a layout is found whenever the directions can be obeyed in rows or columns" (
@@ -208,23 +208,23 @@ test "a layout is found whenever the directions can be obeyed in rows or columns
   are_specks = each(false, true)
   story = story_of(samples)
     .map(photo => if are_specks { Photo { ..photo, limit: 0.000001 } } else { photo })
-  directives = directives_of(wishes, story.size)
-  breaks = Breaks(directives, story.size) catch _ { return }
+  directions = directions_of(wishes, story.size)
+  breaks = Breaks(directions, story.size) catch _ { return }
   page = each(Sides { width: 18000, height: 3000 }, Sides { width: 3000, height: 15000 })
   book = Album { page, page_count: breaks.nearest_allowed(pages + 1), gap: 5000 }
   most = if page.width > page.height { 4 } else { 3 }
   can_fit = every_sharing(story.size).any(sizes => {
-    sizes.size == book.page_count and sizes.all(size => size <= most) and obeys(sizes, directives)
+    sizes.size == book.page_count and sizes.all(size => size <= most) and obeys(sizes, directions)
   })
 
   found = best_layouts(story, breaks, book, 1)
   expect found.size == if can_fit { 1 } else { 0 }
-  expect found.all(layout => obeys(page_sizes(layout), directives))
+  expect found.all(layout => obeys(page_sizes(layout), directions))
 }
 
 test "a group that's too long for a row or a column gets a grid" {
   story = photos.read_list("1:1\n".repeat(5)).story
-  breaks = Breaks([Directive { line_number: 1, kind: :together, start: 0, end: 4 }], 5)
+  breaks = Breaks([Direction { line_number: 1, kind: :together, start: 0, end: 4 }], 5)
   book = Album { page: Sides { width: 300, height: 300 }, page_count: 2, gap: 150 }
   expect best_layouts(story, breaks, book, 1).map(page_sizes) == [[4, 1]]
 }

@@ -24,7 +24,7 @@ pub spec fn fits_in_strips(starts: [Size], book: Album) -> Bool {
 pub fn propose(story: [Photo], breaks: Breaks, book: Album) -> Proposal {
   require book.page_count <= story.size, book.has_room(), breaks.photo_count() == story.size
   claim every flow: Flow {
-    if breaks.directives.is_empty()
+    if breaks.directions.is_empty()
         and book.fits_strip(flow, story.size.ceil_div(book.page_count)) {
       fits_in_strips(result.fallback, book)
     }
@@ -32,7 +32,7 @@ pub fn propose(story: [Photo], breaks: Breaks, book: Album) -> Proposal {
 
   claim every flow: Flow {
     every most: Size {
-      if not breaks.directives.is_empty()
+      if not breaks.directions.is_empty()
           and book.fits_strip(flow, most)
           and breaks.can_be_obeyed(book.page_count, most) {
         fits_in_strips(result.fallback, book)
@@ -40,7 +40,7 @@ pub fn propose(story: [Photo], breaks: Breaks, book: Album) -> Proposal {
     }
   }
 
-  if breaks.directives.is_empty() {
+  if breaks.directions.is_empty() {
     Proposal {
       runs: runs_near_even(book.page_count, story.size),
       fallback: even_sharing(book.page_count, story.size),
@@ -190,7 +190,7 @@ fn best_guess(breaks: Breaks, page_count: Count, most: Size, guesser: Guesser) -
   for page in 0..page_count {
     invariant all.size == page + 1 and every routes in all { are_within(routes, most) }
     invariant every starts: List<Size> {
-      if directions.are_obeyed(breaks.directives, starts, breaks.photo_count())
+      if directions.are_obeyed(breaks.directions, starts, breaks.photo_count())
           and directions.has_pages(starts, page_count, most) {
         reaches(all[page], starts[page])
       }

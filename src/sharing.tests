@@ -1,6 +1,6 @@
 import ./album { Album }
-import ./directions { Directive }
-import ./helpers { Sample, Wishes, directives_of, every_sharing, obeys, story_of }
+import ./directions { Direction }
+import ./helpers { Sample, Wishes, directions_of, every_sharing, obeys, story_of }
 import ./measure { Sides }
 
 test "a page break is within three photos of an even share, and leaves each page a photo" {
@@ -18,13 +18,13 @@ type Few = List<Sample> where 1 <= it.size <= 9
 
 fn guess_sizes(
   story: [Photo],
-  directives: [Directive],
+  directions: [Direction],
   page_count: Count,
   most: Size,
 ) -> List<Size>? {
   book = Album { page: Sides { width: 300, height: 300 }, page_count, gap: 4 }
   guesser = Guesser(story, Canvas(story, book))
-  starts = try best_guess(Breaks(directives, story.size), page_count, most, guesser)
+  starts = try best_guess(Breaks(directions, story.size), page_count, most, guesser)
   List.filled_by(page_count, page => starts[page + 1] - starts[page])
 }
 
@@ -33,15 +33,15 @@ test "a sharing is found whenever one obeys with few enough photos on a page" (
   wishes: Wishes,
 ) {
   story = story_of(samples)
-  directives = directives_of(wishes, story.size)
-  obeying = every_sharing(story.size).filter(sizes => obeys(sizes, directives))
+  directions = directions_of(wishes, story.size)
+  obeying = every_sharing(story.size).filter(sizes => obeys(sizes, directions))
   if obeying.is_empty() { return }
 
   for page_count in 1..=story.size {
     for most in 1..=story.size {
       fitting =
         obeying.filter(sizes => sizes.size == page_count and sizes.all(size => size <= most))
-      match guess_sizes(story, directives, page_count, most) {
+      match guess_sizes(story, directions, page_count, most) {
         some(sizes) => expect fitting.has(sizes)
         none => expect fitting.is_empty()
       }
@@ -49,8 +49,8 @@ test "a sharing is found whenever one obeys with few enough photos on a page" (
   }
 }
 
-fn new_page(start: Size) -> Directive {
-  Directive { line_number: start + 1, kind: :new_page, start, end: start + 1 }
+fn new_page(start: Size) -> Direction {
+  Direction { line_number: start + 1, kind: :new_page, start, end: start + 1 }
 }
 
 test "unequal scenes get pages by their sizes" {
@@ -80,11 +80,11 @@ test "six photos are tried in every sharing that obeys, whatever the guide" (
   photo_count: UpToSix,
   wishes: Wishes,
 ) {
-  directives = directives_of(wishes, photo_count)
-  obeying = every_sharing(photo_count).filter(sizes => obeys(sizes, directives))
+  directions = directions_of(wishes, photo_count)
+  obeying = every_sharing(photo_count).filter(sizes => obeys(sizes, directions))
   for sizes in obeying {
     guide: List<Size> = List.filled_by(sizes.size + 1, page => sizes[..page].sum())
-    chains = every_chain(runs_near(guide, Breaks(directives, photo_count)), 0)
+    chains = every_chain(runs_near(guide, Breaks(directions, photo_count)), 0)
     expect chains.sorted() == obeying.filter(other => other.size == sizes.size).sorted()
   }
 }

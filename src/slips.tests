@@ -173,7 +173,7 @@ test "a time at the end of a line can't be told from proportions" {
 test "no photo's name starts with what would be a direction on a line of its own" {
   words = "{each(Kind.all).words}{each("", " 2", " 02")}"
   direction = each(words, words.upper_ascii())
-  is_direction = (read_list("{direction}\n1:1\n1:1").directives.size == 1) catch _ { false }
+  is_direction = (read_list("{direction}\n1:1\n1:1").directions.size == 1) catch _ { false }
   if not is_direction { return }
 
   line = each_dressing(direction) + each(" 14:30", " kiss 3x2 *", ", kiss 3:2", " #vows 3:2")
