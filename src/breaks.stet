@@ -1,5 +1,5 @@
 // Where the directions let pages break, and how many pages they let the album have.
-import ./directions { Direction, are_obeyed }
+import ./directions { Direction, are_obeyed, has_pages, is_sharing }
 import ./measure { Count }
 
 part proofs/breaks
@@ -151,8 +151,7 @@ pub spec fn Breaks.rules_out(self, page_count: Int) -> Bool {
 // Says that some sharing over so many pages obeys them, with no more than `most` photos on each.
 pub spec fn Breaks.can_be_obeyed(self, page_count: Int, most: Int) -> Bool {
   any starts: List<Size> {
-    are_obeyed(@directions, starts, @photo_count())
-      and directions.has_pages(starts, page_count, most)
+    are_obeyed(@directions, starts, @photo_count()) and has_pages(starts, page_count, most)
   }
 }
 

@@ -19,7 +19,7 @@ fn needs_break(direction: Direction, place: Size, photo_count: Size) -> Bool {
   })
 }
 
-// The ticket's refusals 2 and 3, by brute force.
+// Finds by brute force the first split group, or else the first spread that can't be obeyed.
 fn plain_clash(directions: [Direction], photo_count: Size) -> Clash? {
   for group in directions.filter(direction => direction.kind is :together | :own_page) {
     for place in group.start + 1..group.end {

@@ -54,19 +54,21 @@ pub spec fn are_obeyed(directions: [Direction], starts: [Size], photo_count: Int
     and every direction in directions { direction.is_obeyed_by(starts) }
 }
 
-pub fn Direction.is_met_by(self, starts: [Size]) -> Bool {
+// Works out at run time what `is_obeyed_by` says. The two are written apart so that a mistake in
+// one fails the claim.
+pub fn Direction.check_obeyed_by(self, starts: [Size]) -> Bool {
   claim result == @is_obeyed_by(starts)
 
   for number in 1..starts.size {
     (first, next) = (starts[number - 1], starts[number])
-    is_met = match @kind {
+    is_obeyed = match @kind {
       :new_page => first == @start
       :new_spread => first == @start and number % 2 == 1
       :together => first <= @start and @end <= next
       :own_page => first == @start and @end == next
     }
 
-    if is_met { return true }
+    if is_obeyed { return true }
   }
 
   false

@@ -55,19 +55,21 @@ pub fn Contenders.new(take drafts: List<Draft>, wanted: Count) -> Contenders {
 pub type Beginnings = Map<Size, Contenders>
 
 // The ways to fill one page, for each run of photos that it might get.
-pub type Options = List<(Run, Contenders)>
+pub type Candidates = List<(Run, Contenders)>
 
 // A page that would spare every favorite gains nothing by being safer still. Such pages are made
 // equally safe, so that only the best few of them are left to join.
-pub fn without_needless_safety(pages: [Options], wanted: Count) -> List<Options> {
+pub fn without_needless_safety(pages: [Candidates], wanted: Count) -> List<Candidates> {
   var worst: Safety = 0
-  for options in pages {
-    for (_, contenders) in options {
+  for candidates in pages {
+    for (_, contenders) in candidates {
       for draft in contenders.drafts { worst = min(worst, draft.safety) }
     }
   }
 
-  pages.map(options => options.map(((run, contenders)) => (run, contenders.capped(worst, wanted))))
+  pages.map(
+    candidates => candidates.map(((run, contenders)) => (run, contenders.capped(worst, wanted)))
+  )
 }
 
 fn Contenders.capped(self, worst: Safety, wanted: Count) -> Contenders {
@@ -110,15 +112,15 @@ fn add_pairs(edit drafts: List<Draft>, beginnings: Contenders, pages: Contenders
   }
 }
 
-// Says that one of the options takes one of the beginnings on to `end`, at least this safely.
+// Says that one of the candidates takes one of the beginnings on to `end`, at least this safely.
 spec fn can_extend(
   so_far: Beginnings,
-  options: [(Run, Contenders)],
+  candidates: [(Run, Contenders)],
   end: Size,
   level: Safety,
 ) -> Bool {
-  any option in options {
-    (run, pages) = option
+  any candidate in candidates {
+    (run, pages) = candidate
     run.end == end
       and so_far.get(run.start) is some(beginnings)
       and any beginning in beginnings.drafts {
@@ -127,18 +129,18 @@ spec fn can_extend(
   }
 }
 
-fn add_page(so_far: Beginnings, options: Options, wanted: Count) -> Beginnings {
+fn add_page(so_far: Beginnings, candidates: Candidates, wanted: Count) -> Beginnings {
   claim every end: Size {
     every level: Safety {
-      if can_extend(so_far, options, end, level) { has_beginning(result, end, level) }
+      if can_extend(so_far, candidates, end, level) { has_beginning(result, end, level) }
     }
   }
 
   var longer = Map<Size, List<Draft>>()
-  for index, (run, pages) in options {
+  for index, (run, pages) in candidates {
     invariant every end: Size {
       every level: Safety {
-        if can_extend(so_far, options[..index], end, level) {
+        if can_extend(so_far, candidates[..index], end, level) {
           longer.get(end) is some(drafts) and has_draft(drafts, level)
         }
       }
@@ -154,15 +156,15 @@ fn add_page(so_far: Beginnings, options: Options, wanted: Count) -> Beginnings {
 // Says that some choice of a draft for each page places `end` photos, and is at least this safe.
 pub spec fn can_reach(
   first_page: Beginnings,
-  later_pages: [Options],
+  later_pages: [Candidates],
   end: Size,
   level: Safety,
 ) -> Bool {
   decreases later_pages.size
 
-  options = later_pages.last() else return has_beginning(first_page, end, level)
-  any option in options {
-    (run, pages) = option
+  candidates = later_pages.last() else return has_beginning(first_page, end, level)
+  any candidate in candidates {
+    (run, pages) = candidate
     run.end == end and any before: Safety {
       can_reach(first_page, later_pages[..later_pages.size - 1], run.start, before)
         and any page in pages.drafts { joint(before, page.safety) >= level }
@@ -173,7 +175,7 @@ pub spec fn can_reach(
 // Returns up to `wanted` drafts of the whole album, the best first.
 pub fn best_albums(
   first_page: Beginnings,
-  later_pages: [Options],
+  later_pages: [Candidates],
   photo_count: Size,
   wanted: Count,
 ) -> List<Frozen<Draft>> {
@@ -183,7 +185,7 @@ pub fn best_albums(
   }
 
   var so_far = first_page
-  for index, options in later_pages {
+  for index, candidates in later_pages {
     invariant every end: Size {
       every level: Safety {
         if can_reach(first_page, later_pages[..index], end, level) {
@@ -192,7 +194,7 @@ pub fn best_albums(
       }
     }
 
-    so_far = add_page(so_far, options, wanted)
+    so_far = add_page(so_far, candidates, wanted)
   }
 
   // They're in order of score already.

@@ -21,16 +21,16 @@ fn draft_of(choice: Choice) -> Draft {
   }
 }
 
-fn options_of(page: Size, choices: [Choice], wanted: Count) -> Options {
-  var options: Options = []
+fn candidates_of(page: Size, choices: [Choice], wanted: Count) -> Candidates {
+  var candidates: Candidates = []
   for count in 1..=2 {
     drafts = choices.filter(choice => choice.photo_count == count).map(draft_of)
     for start in page..=2 * page {
-      options.push((Run { start, end: start + count }, Contenders(drafts, wanted)))
+      candidates.push((Run { start, end: start + count }, Contenders(drafts, wanted)))
     }
   }
 
-  options
+  candidates
 }
 
 fn every_album(pages: [[Choice; 3]]) -> List<List<Choice>> {
@@ -48,11 +48,11 @@ test "no album is dropped for one that ranks below it" (pages: Pages, wanted: Sm
     .filter(album => album.sum(choice => choice.photo_count) == photo_count)
     .map(album => (slights_a_favorite(album), F64(album.sum(choice => choice.cost))))
 
-  var options = List.filled_by(pages.size, page => options_of(page, pages[page], wanted))
-  if each(false, true) { options = without_needless_safety(options, wanted) }
+  var candidates = List.filled_by(pages.size, page => candidates_of(page, pages[page], wanted))
+  if each(false, true) { candidates = without_needless_safety(candidates, wanted) }
 
-  first_page = Map.of(options[0], ((run, drafts)) => (run.end, drafts))
-  found = best_albums(first_page, options[1..], photo_count, wanted)
+  first_page = Map.of(candidates[0], ((run, drafts)) => (run.end, drafts))
+  found = best_albums(first_page, candidates[1..], photo_count, wanted)
   expect found.map(draft => (not spares_favorites(draft.safety), -draft.score))
     == all.sorted().first_items(wanted)
 }

@@ -155,19 +155,20 @@ pub fn Layout.starts(self) -> List<Size> {
   starts
 }
 
-// Says what `obeys` checks, of a layout that needn't have been checked itself.
-pub spec fn Layout.follows(self, directions: [Direction]) -> Bool {
+// Says that the layout's page breaks obey every direction.
+pub spec fn Layout.obeys(self, directions: [Direction]) -> Bool {
   any starts: [Size] {
     @has_starts(starts) and every direction in directions { direction.is_obeyed_by(starts) }
   }
 }
 
-pub fn Layout.obeys(self, directions: [Direction]) -> Bool {
+// Works out at run time what `obeys` says.
+pub fn Layout.check_obeys(self, directions: [Direction]) -> Bool {
   claim result == every direction in directions { direction.is_obeyed_by(@starts()) }
-  claim result == @follows(directions)
+  claim result == @obeys(directions)
 
   starts = @starts()
-  directions.all(direction => direction.is_met_by(starts))
+  directions.all(direction => direction.check_obeyed_by(starts))
 }
 
 // Returns none if the gaps leave no room for one of the photos.

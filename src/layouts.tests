@@ -44,12 +44,12 @@ test "strips have the pages of their sharing" {
   expect plan.pages.map(page => page.count) == [3, 3, 3, 2]
 }
 
-test "a layout obeys just the directions that its pages follow" (wishes: Wishes) {
+test "a layout passes the check just when it obeys the directions" (wishes: Wishes) {
   story = photos.read_list("1:1\n".repeat(5)).story
   directions = directions_of(wishes, story.size)
   for sizes in every_sharing(story.size) {
     pages = sizes.map(count => PagePlan { count, nest: Nest.strip(:row, count) })
     layout = Plan { pages, score: 0 }.solve(story, Album { ..spread, page_count: sizes.size })
-    expect layout?.obeys(directions) == helpers.obeys(sizes, directions)
+    expect layout?.check_obeys(directions) == helpers.obeys(sizes, directions)
   }
 }

@@ -119,7 +119,7 @@ fn run(options: Options) -> Text {
 
   claim before report.describe(ranked, _, _) {
     any read_listing(_) returned listing {
-      every layout in ranked { layout.follows(listing.directions) }
+      every layout in ranked { layout.obeys(listing.directions) }
     }
   }
 

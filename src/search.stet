@@ -18,7 +18,7 @@ fn nest_runs(
   canvas: Canvas,
   finder: GridFinder,
   wanted: Count,
-) -> drafts.Options {
+) -> drafts.Candidates {
   var nester = Nester(story, canvas)
   runs.map(run => {
     var pages = nester.pages(run, wanted).map(sketch => Draft.of_page(sketch, canvas))
@@ -28,12 +28,12 @@ fn nest_runs(
 }
 
 // Returns the contenders for each run of photos that each page might get.
-fn album_options(
+fn candidates_by_page(
   runs: [List<Run>],
   story: [Photo],
   book: Album,
   wanted: Count,
-) -> List<drafts.Options> {
+) -> List<drafts.Candidates> {
   // A run is only nested for the first page that might get it.
   var seen = Set<Run>()
   batches = runs.map(of_page => of_page.filter(run => seen.add(run)))
@@ -65,7 +65,7 @@ pub fn best_layouts(story: [Photo], breaks: Breaks, book: Album, wanted: Count) 
   require breaks.photo_count() == story.size, breaks.allows(book.page_count)
   claim every layout in result { layout.lays_out(story, book) and layout.keeps_off_fold(book) }
   claim every layout in result { layout.has_full_pages(book) }
-  claim every layout in result { layout.follows(breaks.directions) }
+  claim every layout in result { layout.obeys(breaks.directions) }
   claim layouts.is_ranked(result) and result.size <= wanted
   claim every flow: Flow {
     if breaks.directions.is_empty()
@@ -97,7 +97,7 @@ pub fn best_layouts(story: [Photo], breaks: Breaks, book: Album, wanted: Count) 
   }
 
   layouts.rank(edit found)
-  if not found.all(layout => layout.obeys(breaks.directions)) {
+  if not found.all(layout => layout.check_obeys(breaks.directions)) {
     panic("only pages that obey the directions are proposed")
   }
 
@@ -113,7 +113,7 @@ fn last_resort(starts: [Size], story: [Photo], book: Album) -> Layout? {
 fn best_plans(runs: [List<Run>], story: [Photo], book: Album, wanted: Count) -> List<Plan> {
   claim result.size <= wanted
 
-  options = album_options(runs, story, book, wanted)
-  first_page = Map.of(options[0], ((run, pages)) => (run.end, pages))
-  drafts.best_albums(first_page, options[1..], story.size, wanted).map(plan_of)
+  candidates = candidates_by_page(runs, story, book, wanted)
+  first_page = Map.of(candidates[0], ((run, pages)) => (run.end, pages))
+  drafts.best_albums(first_page, candidates[1..], story.size, wanted).map(plan_of)
 }

@@ -154,7 +154,7 @@ test "of the pages that would spare every favorite, only the best are joined" (
   story = story_of(samples)
   book = album_of(story, 3, gap)
   proposal = sharing.propose(story, Breaks([], story.size), book)
-  runs = album_options(proposal.runs, story, book, 2).flat_map(options => options)
+  runs = candidates_by_page(proposal.runs, story, book, 2).flat_map(candidates => candidates)
   favorites = runs.flat_map(((_, pages)) => pages.drafts).filter(page => page.safety < 0)
   for (_, pages) in runs {
     expect pages.drafts.count(page => favorites.all(other => page.safety > -other.safety)) <= 2
