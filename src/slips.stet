@@ -51,9 +51,9 @@ data Word {
 // only a label.
 fn words_of(name: [Str]) -> List<Word> {
   spaced = name.join(" ").replace(",", " ").replace(";", " ").replace("#", " # ")
-  spaced.words()
-    .map(word => Word { plain: word.lower_ascii(), bare: bare(word) })
-    .filter(word => not word.bare.is_empty())
+  var words = spaced.words().map(word => Word { plain: word.lower_ascii(), bare: bare(word) })
+  words.retain(word => not word.bare.is_empty())
+  words
 }
 
 fn bare(word: Str) -> Str { unicode.trim_where(word, is_punctuation) }
@@ -84,7 +84,7 @@ fn has_mark(word: Str) -> Bool { word == "favorite" or word.has('*') or word.con
 
 // Without a number, `together` is an ordinary word.
 fn starts_with_direction(words: [Word]) -> Bool {
-  (kind, rest) = Kind.at_start_of(words.map(word => word.bare).join(" ")) else return false
+  (kind, rest) = Kind.at_start_of(words.map(word => word.bare[..]).join(" ")) else return false
   kind is not :together or is_whole_number(rest.cut(' ').0)
 }
 
