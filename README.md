@@ -280,7 +280,7 @@ take minutes. `--top` has no limit, and with favorites a large one is costly too
 some 20 to 30 seconds and 400 MB, and thousands can use up the memory.
 
 Most albums take about as long with directions as without, or a few times as long with a large `--top`. But
-directions can crowd a page, and then they cost far more. For example, with `--page 300x300 --gap 0 --top 1`,
+directions can crowd a page, and may then cost far more. For example, with `--page 300x300 --gap 0 --top 1`,
 250 pairs of `3:2 max=10` and `2:3 max=10` followed by 250 pairs of `3:2` and `2:3` take about a second. With
 `new page` at the top they take some twenty times as long, and one page gets 500 photos.
 
